@@ -1,0 +1,24 @@
+# Notes
+
+## Open questions about the spec
+- **What is left of a confirmed swap when one of its own people withdraws?** A circle is released
+  whole, since otherwise someone would give and not receive. A chain keeps its handovers up to that
+  person, and the people after them are released. The chain's new last person had agreed to give, so
+  a plan may continue the chain from them. No other confirmed swap is ever lengthened.
+- **How long may a chain be?** The spec has the user give only a longest circle, yet speaks of a
+  chain's limit too. Chains have a limit of their own, which is the circle's unless it's given. Both
+  count people, and a chain's donor is one of them.
+- **May a donor receive?** Yes, if an offer names them as its receiver. They can then be in a circle,
+  or in another donor's chain, instead of starting their own.
+- **What is a weight?** A whole number from 0 to 2^32 - 1, so that totals are exact. A plan is worth
+  the sum of the offers that it uses.
+
+## Rules that must always hold
+1. Unless I'm a donor, I give only if I also receive.
+2. I take part at most once.
+3. I'm only given an item that suits me, and never in a circle or chain that's longer than its limit.
+4. Once my swap is confirmed, it stays as it is unless one of its own people withdraws.
+5. Once I've withdrawn, I'm in no plan.
+6. A plan is called best only if the search finished, and then no permitted plan is worth more.
+
+## Other rules
