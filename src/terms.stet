@@ -1,0 +1,147 @@
+// A market's offers, donors and limits, and which swaps they allow.
+
+import ./swap { Kind, Swap }
+
+// The giver's item suits the receiver, and handing it over is worth `value`.
+pub data Offer { giver: Text, receiver: Text, value: u32 = 1 }
+
+pub type BadOffer = to_self(Offer) | conflicting_value(Offer)
+
+BadOffer is Shown {
+  fn text(self) -> Text {
+    match self {
+      :to_self(offer) => "{offer.giver} has an offer to themselves"
+      :conflicting_value(offer) => "the offer from {offer.giver} to {offer.receiver} has two values"
+    }
+  }
+}
+
+// Why a swap can't take place. `too_long` holds the limit, and the others hold names.
+pub type Refusal =
+  | too_short
+  | too_long(Size)
+  | not_a_donor(Text)
+  | withdrawn(Text)
+  | takes_part_twice(Text)
+  | not_offered(Text, Text)
+
+Refusal is Shown {
+  fn text(self) -> Text {
+    match self {
+      :too_short => "a swap needs at least two people"
+      :too_long(limit) => "the swap is longer than its limit of {limit}"
+      :not_a_donor(person) => "{person} isn't a donor, so can't start a chain"
+      :withdrawn(person) => "{person} has withdrawn"
+      :takes_part_twice(person) => "{person} would take part twice"
+      :not_offered(giver, receiver) => "there's no offer from {giver} to {receiver}"
+    }
+  }
+}
+
+pub data Terms {
+  // Each offer's value, by its giver and receiver.
+  values: Map<(Text, Text), u32>,
+  donors: Set<Text>,
+  longest_circle: Size,
+  longest_chain: Size,
+  withdrawn: Set<Text> = Set(),
+}
+
+pub fn Terms.new(
+  offers: [Offer],
+  donors: [Text],
+  longest_circle: Size,
+  longest_chain: Size,
+) -> Terms fails BadOffer {
+  claim if succeeds {
+    result.longest_circle == longest_circle
+      and result.longest_chain == longest_chain
+      and result.withdrawn.is_empty()
+      and every person: Text { result.donors.has(person) == donors.has(person) }
+  }
+
+  claim if succeeds { are_values_of(result.values, offers) }
+
+  var values = Map<(Text, Text), u32>()
+  for at, offer in offers {
+    invariant are_values_of(values, offers[..at])
+
+    if offer.giver == offer.receiver { fail :to_self(offer) }
+
+    // Choosing one of two values, or adding them up, would be a guess that changes the plan.
+    value = values.get_or_insert((offer.giver, offer.receiver), offer.value)
+    if value != offer.value { fail :conflicting_value(offer) }
+  }
+
+  Terms { values, donors: Set.of(donors), longest_circle, longest_chain }
+}
+
+spec fn are_values_of(values: Map<(Text, Text), u32>, offers: [Offer]) -> Bool {
+  (every offer in offers { values.get((offer.giver, offer.receiver)) == offer.value })
+    and every pair, _ in values {
+      any offer in offers { pair == (offer.giver, offer.receiver) }
+    }
+}
+
+spec fn are_distinct(people: [Text]) -> Bool {
+  every j in 0..people.size {
+    every i in 0..j { people[i] != people[j] }
+  }
+}
+
+pub spec fn Terms.allows(self, swap: Swap) -> Bool {
+  people = swap.people
+  people.size >= 2
+    and (every person in people { not @withdrawn.has(person) })
+    and are_distinct(people)
+    and (every i in 0..people.size - 1 { @values.has((people[i], people[i + 1])) })
+    and match swap.kind {
+      :circle =>
+        people.size <= @longest_circle and @values.has((people[people.size - 1], people[0]))
+      :chain => people.size <= @longest_chain and @donors.has(people[0])
+    }
+}
+
+// Returns what's wrong with a swap, without regard to any other swap.
+pub fn Terms.refusal(self, swap: Swap) -> Refusal? {
+  claim (result is none) == @allows(swap)
+
+  people = swap.people
+  if people.size < 2 { return :too_short }
+  if people.size > @longest(swap.kind) { return :too_long(@longest(swap.kind)) }
+  if swap.kind is :chain and not @donors.has(people[0]) { return :not_a_donor(people[0]) }
+
+  var seen = Set<Text>()
+  for at, person in people {
+    invariant every other: Text { seen.has(other) == people[..at].has(other) }
+    invariant are_distinct(people[..at])
+
+    if @withdrawn.has(person) { return :withdrawn(person) }
+    if seen.has(person) { return :takes_part_twice(person) }
+    seen.add(person)
+  }
+
+  for at in 0..swap.giver_count() {
+    receiver = people[swap.after(at)]
+    if not @values.has((people[at], receiver)) { return :not_offered(people[at], receiver) }
+  }
+
+  none
+}
+
+fn Terms.longest(self, kind: Kind) -> Size {
+  match kind {
+    :circle => @longest_circle
+    :chain => @longest_chain
+  }
+}
+
+// Adds up the offers that a swap uses. Returns none if one of its handovers wasn't offered.
+pub fn Terms.value_of(self, swap: Swap) -> Int? {
+  var total = 0
+  for handover in swap.handovers() {
+    total += try @values.get((handover.giver, handover.receiver))
+  }
+
+  total
+}
