@@ -3,9 +3,12 @@
 
 pub module
 
+import ./src/market
 import ./src/swap
 import ./src/terms
 
+pub type Market = market.Market
+pub type UnknownPerson = market.UnknownPerson
 pub type Offer = terms.Offer
 pub type BadOffer = terms.BadOffer
 pub type Refusal = terms.Refusal

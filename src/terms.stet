@@ -76,7 +76,7 @@ pub fn Terms.new(
   Terms { values, donors: Set.of(donors), longest_circle, longest_chain }
 }
 
-spec fn are_values_of(values: Map<(Text, Text), u32>, offers: [Offer]) -> Bool {
+pub spec fn are_values_of(values: Map<(Text, Text), u32>, offers: [Offer]) -> Bool {
   (every offer in offers { values.get((offer.giver, offer.receiver)) == offer.value })
     and every pair, _ in values {
       any offer in offers { pair == (offer.giver, offer.receiver) }

@@ -1,0 +1,76 @@
+// A set of swaps that have nobody in common.
+
+import ./swap { Swap }
+
+// An open booking is a chain that may still be continued from its last person.
+pub data Booking { swap: Swap, is_open: Bool = false }
+
+// Whether the booking is honored if `swap` takes place instead of it.
+pub fn Booking.is_kept_by(self, swap: Swap) -> Bool {
+  claim result
+    == (swap == @swap
+      or (@is_open
+        and swap.kind is :chain
+        and @swap.kind is :chain
+        and @swap.people.is_prefix_of(swap.people)))
+
+  if @is_open and @swap.kind is :chain and swap.kind is :chain {
+    return swap.people.first_items(@swap.people.size) == @swap.people
+  }
+
+  swap == @swap
+}
+
+// A booking's key is its first person, and `keys` leads to it from each of its people.
+pub type Ledger { pub readonly bookings: Map<Text, Booking>, keys: Map<Text, Text> }
+  claim every key, booking in @bookings { booking.swap.people.first() == key }
+  claim every key, booking in @bookings {
+    every person in booking.swap.people { @keys.get(person) == key }
+  }
+  claim every person, key in @keys {
+    @bookings.get(key) is some(booking) and booking.swap.people.has(person)
+  }
+
+pub fn Ledger.new() -> Ledger { Ledger { bookings: Map(), keys: Map() } }
+
+pub fn Ledger.booking_of(self, person: Str) -> read Booking? {
+  @bookings.get(try @keys.get(person))
+}
+
+pub fn Ledger.swaps(self) -> List<Swap> { @bookings.map((_, booking) => booking.swap) }
+
+// Whether the person has a booking that `swap` would break.
+pub fn Ledger.clashes(self, person: Str, swap: Swap) -> Bool {
+  @booking_of(person) is some(booking) and not booking.is_kept_by(swap)
+}
+
+// Adds a booking, in place of the one that it repeats or continues.
+pub fn Ledger.book(edit self, booking: Booking) {
+  require not booking.swap.people.is_empty()
+  require every person in booking.swap.people { not @clashes(person, booking.swap) }
+  claim every person: Text {
+    @booking_of(person)
+      == if booking.swap.people.has(person) { booking } else { (old self).booking_of(person) }
+  }
+
+  key = booking.swap.people[0]
+  for person in booking.swap.people { @keys[person] = key }
+  @bookings[key] = booking
+}
+
+// Removes a person's booking, which frees everyone in it, and returns its swap.
+pub fn Ledger.release(edit self, person: Str) -> Swap? {
+  claim result == (old self).booking_of(person)?.swap
+  claim every other: Text {
+    if result is some(swap) and swap.people.has(other) {
+      @booking_of(other) is none
+    } else {
+      @booking_of(other) == (old self).booking_of(other)
+    }
+  }
+
+  key = try @keys.get(person)
+  booking = @bookings.swap_remove(key) else panic("every key leads to a booking")
+  for member in booking.swap.people { _ = @keys.swap_remove(member) }
+  booking.swap
+}

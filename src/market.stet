@@ -1,0 +1,131 @@
+// A market's state: its terms, what has been confirmed and who has withdrawn.
+
+import ./ledger { Booking, Ledger }
+import ./swap { Swap }
+import ./terms { BadOffer, Offer, Refusal, Terms, are_values_of }
+
+pub type Market { terms: Terms, people: Set<Text>, ledger: Ledger }
+  // Whoever withdraws, each swap that's still confirmed can take place.
+  claim every person: Text {
+    if @ledger.booking_of(person) is some(booking) { @terms.allows(booking.swap) }
+  }
+
+pub data UnknownPerson { name: Text }
+
+UnknownPerson is Shown {
+  fn text(self) -> Text { "{@name} is in no offer, and isn't a donor" }
+}
+
+// Both limits count people, including a chain's donor. Chains have the same limit as circles unless
+// `longest_chain` is given.
+pub fn Market.new(
+  offers: [Offer],
+  longest_circle: Size,
+  donors: [Text] = [],
+  longest_chain: Size? = none,
+) -> Market fails BadOffer {
+  claim if succeeds {
+    are_values_of(result.terms.values, offers)
+      and result.terms.longest_circle == longest_circle
+      and result.terms.longest_chain == (longest_chain else longest_circle)
+      and every person: Text { result.terms.donors.has(person) == donors.has(person) }
+  }
+
+  terms = Terms.new(offers, donors, longest_circle, longest_chain else longest_circle)
+  var people = Set.of(donors)
+  for offer in offers {
+    people.add(offer.giver)
+    people.add(offer.receiver)
+  }
+
+  Market { terms, people, ledger: Ledger.new() }
+}
+
+// Adds up the offers that a swap uses. Returns none if one of its handovers wasn't offered.
+pub fn Market.value_of(self, swap: Swap) -> Int? { @terms.value_of(swap) }
+
+pub fn Market.confirmed(self) -> List<Swap> { @ledger.swaps() }
+
+pub fn Market.confirmed_for(self, person: Str) -> read Swap? {
+  (try @ledger.booking_of(person)).swap
+}
+
+// Fixes a swap, so that every later plan has it. It needn't come from a plan, and confirming it
+// twice is harmless.
+pub fn Market.confirm(edit self, swap: Swap) fails Refusal {
+  claim succeeds
+    == (@terms.allows(swap)
+      and every person in swap.people { not (old @ledger).clashes(person, swap) })
+  claim identical(@terms, old @terms)
+  claim if fails { identical(self, old self) }
+  claim if succeeds {
+    every person in swap.people {
+      @ledger.booking_of(person) == Booking { swap, is_open: false }
+    }
+  }
+
+  // Nobody loses a confirmed swap to a later one.
+  claim every person: Text {
+    if (old @ledger).booking_of(person) is some(booking) {
+      @confirmed_for(person) is some(now) and booking.is_kept_by(now)
+    }
+  }
+
+  if @terms.refusal(swap) is some(refusal) { fail refusal }
+  if swap.people.first_where(person => @ledger.clashes(person, swap)) is some(person) {
+    fail :takes_part_twice(person)
+  }
+
+  @ledger.book(Booking { swap })
+}
+
+// Takes a person out of every later plan. If they were in a confirmed circle, it's released. If
+// they were in a confirmed chain, the handovers before them stay confirmed, and a plan may continue
+// the chain from there.
+pub fn Market.withdraw(edit self, person: Str) fails UnknownPerson {
+  claim succeeds == @people.has(person)
+  claim if fails { identical(self, old self) }
+  claim if succeeds {
+    @terms.withdrawn.has(person) and @confirmed_for(person) is none
+  }
+
+  claim every other: Text {
+    other == person or @terms.withdrawn.has(other) == (old @terms.withdrawn).has(other)
+  }
+
+  claim identical(@terms, Terms { ..old @terms, withdrawn: @terms.withdrawn })
+
+  // Other people's swaps are untouched.
+  claim every other: Text {
+    if (old @ledger).booking_of(other) is some(booking) and not booking.swap.people.has(person) {
+      @ledger.booking_of(other) == booking
+    }
+  }
+
+  // So are the handovers that come before this person in their own chain.
+  claim if succeeds and (old self).confirmed_for(person) is some(swap) and swap.kind is :chain {
+    every at in 2..swap.people.size {
+      if swap.people[at] == person {
+        @confirmed_for(swap.people[0]) is some(left)
+          and left.kind is :chain
+          and left.people == swap.people[..at]
+      }
+    }
+  }
+
+  // A misspelled name would otherwise leave the real person in the plan.
+  if not @people.has(person) { fail UnknownPerson { name: person } }
+
+  @terms.withdrawn.add(person)
+  broken = @ledger.release(person) else return
+  if part_before(broken, person) is some(swap) { @ledger.book(Booking { swap, is_open: true }) }
+}
+
+// Returns as much of a swap as can take place without one of its people.
+fn part_before(swap: Swap, person: Str) -> Swap? {
+  if swap.kind is :chain and swap.people.find(person) is some(at) and at >= 2 {
+    return Swap.chain(swap.people[..at])
+  }
+
+  none
+}
