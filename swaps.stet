@@ -3,6 +3,7 @@
 
 pub module
 
+import ./src/budget
 import ./src/market
 import ./src/swap
 import ./src/terms
@@ -15,3 +16,7 @@ pub type Refusal = terms.Refusal
 pub type Swap = swap.Swap
 pub type Kind = swap.Kind
 pub type Handover = swap.Handover
+pub type OutOfBudget = budget.OutOfBudget
+
+// The steps that a call may take, unless it's given a budget.
+pub const default_budget = budget.default_budget

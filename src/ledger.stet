@@ -37,6 +37,11 @@ pub fn Ledger.booking_of(self, person: Str) -> read Booking? {
   @bookings.get(try @keys.get(person))
 }
 
+pub fn Ledger.open_chain_ending_at(self, person: Str) -> read Swap? {
+  booking = try @booking_of(person)
+  if booking.is_open and booking.swap.people.last() == person { booking.swap } else { none }
+}
+
 pub fn Ledger.swaps(self) -> List<Swap> { @bookings.map((_, booking) => booking.swap) }
 
 // Whether the person has a booking that `swap` would break.

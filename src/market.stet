@@ -1,6 +1,9 @@
 // A market's state: its terms, what has been confirmed and who has withdrawn.
 
+import ./budget { Budget, OutOfBudget, default_budget }
 import ./ledger { Booking, Ledger }
+import ./listing { list_candidates }
+import ./pool { Pool }
 import ./swap { Swap }
 import ./terms { BadOffer, Offer, Refusal, Terms, are_values_of }
 
@@ -39,6 +42,19 @@ pub fn Market.new(
   }
 
   Market { terms, people, ledger: Ledger.new() }
+}
+
+// Lists every new swap that could be confirmed now. A circle is listed once, and not once for each
+// person that it could start from. Their number grows exponentially with the limits, and the call
+// fails if the budget doesn't cover them all.
+pub fn Market.candidates(self, budget: Size = default_budget) -> List<Swap> fails OutOfBudget {
+  pool = Pool.new(@terms, @ledger)
+  var steps = Budget.new(budget)
+  listing = list_candidates(pool, edit steps)
+  if not listing.is_complete { fail OutOfBudget {} }
+
+  found = listing.candidates
+  List.filled_by(found.count(), id => pool.swap_of(found.kind(id), found.members(id), @ledger))
 }
 
 // Adds up the offers that a swap uses. Returns none if one of its handovers wasn't offered.

@@ -1,0 +1,72 @@
+// The part of a market that's still open to planning, with people numbered from 0.
+
+import ./ledger { Ledger }
+import ./swap { Kind, Swap }
+import ./terms { Terms }
+
+pub data Link { receiver: u32, value: u32 }
+
+// A person from whom circles or chains are traced, and how many people those may have.
+pub data Start { kind: Kind, person: u32, longest: Int }
+
+// `links` holds each person's offers, the most valuable first.
+pub data Pool { names: List<Text>, links: List<List<Link>>, starts: List<Start> }
+
+// The last person of an open chain is in the pool as a donor who can't receive.
+pub fn Pool.new(terms: Terms, ledger: Ledger) -> Pool {
+  var pool = Pool { names: [], links: [], starts: [] }, numbers = Map<Text, u32>()
+  for (giver, receiver), value in terms.values {
+    if is_free(terms, ledger, receiver)
+        and (is_free(terms, ledger, giver) or ledger.open_chain_ending_at(giver) is not none) {
+      from = pool.number_of(giver, edit numbers)
+      to = pool.number_of(receiver, edit numbers)
+      pool.links[from].push(Link { receiver: to, value })
+    }
+  }
+
+  for edit links in pool.links { links.sort_by_int(link => -Int(link.value)) }
+
+  for name, person in numbers {
+    if ledger.open_chain_ending_at(name) is some(chain) {
+      pool.starts.push(Start {
+        kind: :chain,
+        person,
+        longest: terms.longest_chain - chain.people.size + 1,
+      })
+
+      continue
+    }
+
+    pool.starts.push(Start { kind: :circle, person, longest: terms.longest_circle })
+    if terms.donors.has(name) {
+      pool.starts.push(Start { kind: :chain, person, longest: terms.longest_chain })
+    }
+  }
+
+  pool
+}
+
+fn is_free(terms: Terms, ledger: Ledger, person: Str) -> Bool {
+  not terms.withdrawn.has(person) and ledger.booking_of(person) is none
+}
+
+// Adds the person if they're new.
+fn Pool.number_of(edit self, name: Str, edit numbers: Map<Text, u32>) -> u32 {
+  if numbers.get(name) is some(known) { return known }
+
+  number = u32(@names.size)
+  numbers[name] = number
+  @names.push(name)
+  @links.push([])
+  number
+}
+
+// Turns a candidate back into names. If it continues an open chain, this is the whole chain.
+pub fn Pool.swap_of(self, kind: Kind, members: [u32], ledger: Ledger) -> Swap {
+  people = members.map(member => @names[member])
+  if ledger.open_chain_ending_at(people[0]) is some(chain) {
+    return Swap.chain(chain.people + people[1..])
+  }
+
+  Swap { kind, people }
+}

@@ -1,0 +1,57 @@
+import random
+import swaps { Market, Offer, OutOfBudget, Swap }
+import ./model { Model, random_model }
+import ./shorthand { chain, circle, offers }
+
+test "circles and chains are listed up to their limits" {
+  sample = offers("ab ba bc ca da")
+  expect Market.new(sample, 2, ["d"]).candidates() == [circle("ab"), chain("da")]
+  expect Market.new(sample, 3, ["d"], 0).candidates() == [circle("ab"), circle("abc")]
+  expect Market.new(sample, 1, ["d"], 9).candidates() == [chain("da"), chain("dab"), chain("dabc")]
+}
+
+test "people who are taken or gone are left out, and a cut chain goes on within its limit" {
+  var market = Market.new(offers("da ab ac ce ef ca bc cb xy yx cx xc"), 4, ["d"])
+  market.confirm(circle("xy"))
+  market.confirm(chain("dab"))
+  expect market.candidates().is_empty()
+  market.withdraw("b")
+  expect market.candidates() == [chain("dac"), chain("dace")]
+}
+
+test "a list that the budget doesn't cover is refused, and not cut short" {
+  expect Market.new(offers("ab ba bc ca"), 3).candidates(budget: 300) fails OutOfBudget {}
+}
+
+test "a very long circle is found under a limit that's as good as none" {
+  ring = List.filled_by(2000, n => Offer { giver: "{n}", receiver: "{(n + 1) % 2000}" })
+  expect Market.new(ring, 1 << 56).candidates(1_000_000).map(swap => swap.people.size) == [2000]
+}
+
+fn spellings(swap: Swap) -> List<Swap> {
+  if swap.kind is :chain { return [swap] }
+  List.filled_by(swap.people.size, at => Swap.circle(swap.people[at..] + swap.people[..at]))
+}
+
+fn lists_the_same(model: Model) -> Bool {
+  market = Market.new(model.offers, model.longest_circle, model.donors, model.longest_chain)
+  listed = market.candidates().flat_map(spellings)
+  expected = model.all_swaps()
+  listed.size == expected.size and Set.of(listed) == Set.of(expected)
+}
+
+test "every permitted swap is listed exactly once" (seed: u32) {
+  var rng = random.new(seed)
+  (person_count, density) = (rng.below(8), rng.float())
+  expect lists_the_same(random_model(edit rng, person_count, density))
+}
+
+test "so is every long one" (seed: u32) {
+  var rng = random.new(seed)
+  model = random_model(edit rng, 13, 0.18)
+  expect lists_the_same(Model {
+    ..model,
+    longest_circle: rng.between(6, 14),
+    longest_chain: rng.between(6, 14),
+  })
+}

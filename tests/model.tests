@@ -1,0 +1,59 @@
+// A slow, plain model of a market, written from the spec. It calls none of the package's functions.
+
+import random
+import swaps { Kind, Offer, Swap }
+
+pub data Model {
+  people: List<Text>,
+  offers: List<Offer>,
+  donors: List<Text>,
+  longest_circle: Size,
+  longest_chain: Size,
+}
+
+// The values may be all equal, mostly tied, spread out, or huge and nearly equal.
+pub fn random_model(edit rng: random.Rng, person_count: Size, density: F64) -> Model {
+  people = List.filled_by(person_count, n => "p{n}")
+  top = Int(u32.max_value())
+  (low, high) = [(1, 1), (0, 2), (1, 100), (0, top), (top - 3, top)][rng.below(5)]
+  var offers = List<Offer>()
+  for giver in people {
+    for receiver in people {
+      if giver != receiver and rng.chance(density) {
+        offers.push(Offer { giver, receiver, value: u32(rng.between(low, high)) })
+      }
+    }
+  }
+
+  rng.shuffle(edit offers)
+  donors = people.filter(_ => rng.chance(0.2))
+  Model { people, offers, donors, longest_circle: rng.below(6), longest_chain: rng.below(6) }
+}
+
+fn Model.offered(self, giver: Str, receiver: Str) -> u32? {
+  @offers.first_where(offer => offer.giver == giver and offer.receiver == receiver)?.value
+}
+
+// Every permitted swap, with each circle once for each of its people.
+pub fn Model.all_swaps(self) -> List<Swap> {
+  var found = List<Swap>(), paths: List<List<Text>> = @people.map(person => [person])
+  for length in 2..=max(@longest_circle, @longest_chain) {
+    paths = paths.flat_map(path => {
+      @people
+        .filter(next => not path.has(next) and @offered(path[length - 2], next) is not none)
+        .map(next => path + [next])
+    })
+
+    for people in paths {
+      if length <= @longest_circle and @offered(people[length - 1], people[0]) is not none {
+        found.push(Swap { kind: :circle, people })
+      }
+
+      if length <= @longest_chain and @donors.has(people[0]) {
+        found.push(Swap { kind: :chain, people })
+      }
+    }
+  }
+
+  found
+}
