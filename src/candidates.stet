@@ -24,3 +24,17 @@ pub fn Candidates.kind(self, id: Int) -> Kind { @entries[id].kind }
 pub fn Candidates.value(self, id: Int) -> Int { @entries[id].value }
 
 pub fn Candidates.members(self, id: Int) -> [u32] { @people[@entries[id].start..@entries[id].end] }
+
+// How many people these candidates have, counting someone once for each.
+pub fn Candidates.total_size(self, ids: [Int]) -> Size { ids.sum(id => @members(id).size) }
+
+// Where several candidates have the same people, returns only the most valuable.
+pub fn Candidates.best_arrangements(self) -> List<Int> {
+  var best = Map<List<u32>, Int>()
+  for id in 0..@count() {
+    edit kept = best.get_or_insert(@members(id).sorted(), id)
+    if @value(id) > @value(kept) { kept = id }
+  }
+
+  best.values()
+}
