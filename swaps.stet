@@ -5,6 +5,7 @@ pub module
 
 import ./src/budget
 import ./src/market
+import ./src/plan
 import ./src/swap
 import ./src/terms
 
@@ -13,6 +14,8 @@ pub type UnknownPerson = market.UnknownPerson
 pub type Offer = terms.Offer
 pub type BadOffer = terms.BadOffer
 pub type Refusal = terms.Refusal
+pub type Plan = plan.Plan
+pub type Quality = plan.Quality
 pub type Swap = swap.Swap
 pub type Kind = swap.Kind
 pub type Handover = swap.Handover

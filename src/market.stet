@@ -3,6 +3,8 @@
 import ./budget { Budget, OutOfBudget, default_budget }
 import ./ledger { Booking, Ledger }
 import ./listing { list_candidates }
+import ./plan { Plan, are_separate, follows_the_rules, keeps_all, total_value }
+import ./planner { propose }
 import ./pool { Pool }
 import ./swap { Swap }
 import ./terms { BadOffer, Offer, Refusal, Terms, are_values_of }
@@ -42,6 +44,19 @@ pub fn Market.new(
   }
 
   Market { terms, people, ledger: Ledger.new() }
+}
+
+// Searches for the most valuable plan that keeps the confirmed swaps. If the budget runs out, it
+// returns the best that it found, and the plan's `quality` says so. Call it again after a
+// withdrawal.
+pub fn Market.plan(self, budget: Size = default_budget) -> Plan {
+  claim every swap in result.swaps { @terms.allows(swap) }
+  claim are_separate(result.swaps)
+  claim keeps_all(result.swaps, @ledger)
+
+  (swaps, quality) = propose(@terms, @ledger, budget)
+  if not follows_the_rules(swaps, @terms, @ledger) { panic("the search broke a rule") }
+  Plan { value: total_value(swaps, @terms), swaps, quality }
 }
 
 // Lists every new swap that could be confirmed now. A circle is listed once, and not once for each

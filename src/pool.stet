@@ -70,3 +70,6 @@ pub fn Pool.swap_of(self, kind: Kind, members: [u32], ledger: Ledger) -> Swap {
 
   Swap { kind, people }
 }
+
+// What the pool would be worth if everyone's most valuable offer were taken.
+pub fn Pool.ceiling(self) -> Int { @links.sum(links => Int(links.first()?.value else 0)) }

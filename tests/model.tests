@@ -57,3 +57,52 @@ pub fn Model.all_swaps(self) -> List<Swap> {
 
   found
 }
+
+pub fn handovers_of(swap: Swap) -> List<(Text, Text)> {
+  path = if swap.kind is :circle { swap.people + swap.people[..1] } else { swap.people }
+  List.filled_by(path.size - 1, at => (path[at], path[at + 1]))
+}
+
+pub fn Model.worth(self, swap: Swap) -> Int {
+  handovers_of(swap)
+    .sum(((giver, receiver)) => Int(@offered(giver, receiver) else panic("not offered")))
+}
+
+// What was confirmed. A chain that a withdrawal has cut may go on.
+pub data Promise { swap: Swap, is_cut: Bool }
+
+pub fn Promise.is_met_by(self, swap: Swap) -> Bool {
+  swap.kind == @swap.kind
+    and @swap.people
+      == if @is_cut { swap.people.first_items(@swap.people.size) } else { swap.people }
+}
+
+fn Model.subset_of(self, people: [Text]) -> Int {
+  people.sum(person => 1 << (@people.find(person) else panic("a stranger")))
+}
+
+// Works out the best way to use exactly each subset of the people, and picks among the subsets that
+// have everyone who was promised something and nobody who has gone.
+pub fn Model.best_value(self, promises: [Promise], gone: [Text]) -> Int? {
+  var best: List<Int?> = List.filled(1 << @people.size, none)
+  best[0] = 0
+  for swap in @all_swaps() {
+    needed = @subset_of(swap.people)
+    touched = promises.filter(promise => (@subset_of(promise.swap.people) & needed) != 0)
+    if not touched.all(promise => promise.is_met_by(swap)) { continue }
+
+    worth = @worth(swap)
+    for subset in 0..best.size {
+      if (subset & needed) == needed and best[subset - needed] is some(rest) {
+        best[subset] = max(best[subset] else 0, rest + worth)
+      }
+    }
+  }
+
+  promised = promises.sum(promise => @subset_of(promise.swap.people))
+  decided = promised | @subset_of(gone)
+  List
+    .filled_by(best.size, subset => subset)
+    .filter_map(subset => if (subset & decided) == promised { best[subset] } else { none })
+    .max()
+}

@@ -1,0 +1,106 @@
+import random
+import swaps { Market, Plan, Swap }
+import ./model { Model, Promise, handovers_of, random_model }
+import ./shorthand { chain, circle, offers }
+
+test "a circle of three works where no pair does" {
+  expect Market.new(offers("ab bc ca"), 3).plan()
+    == Plan { swaps: [circle("abc")], value: 3, quality: :best }
+  expect Market.new(offers("ab bc ca"), each(0, 1, 2)).plan()
+    == Plan { swaps: [], value: 0, quality: :best }
+}
+
+expect Market.new([], 3, ["d"]).plan(budget: 0) == Plan { swaps: [], value: 0, quality: :best }
+
+test "the most valuable circle gives way to two that are worth more together" {
+  plan = Market.new(offers("ab3 ba3 bc5 cb5 cd3 dc3"), 2).plan()
+  expect Set.of(plan.swaps) == Set.of([circle("ab"), circle("cd")]) and plan.value == 12
+}
+
+test "only a donor starts a chain, and a donor may join a circle instead" {
+  expect Market.new(offers("da ab"), 3).plan().swaps == []
+  expect Market.new(offers("da ab bc"), 3, ["d"]).plan().swaps == [chain("dab")]
+  expect Market.new(offers("da ab bd"), 3, ["d"]).plan().swaps == [circle("dab")]
+}
+
+test "a swap that's worth nothing still happens if it's in nobody's way" {
+  expect Market.new(offers("ab0 ba0"), 2).plan().swaps == [circle("ab")]
+}
+
+test "a confirmed swap stays, even where breaking it would be worth more" {
+  var market = Market.new(offers("ab ba bc9 cb9 cd2 dc2 ce ec"), 2)
+  market.confirm(circle("ab"))
+  market.confirm(circle("cd"))
+  market.withdraw("d")
+  expect market.plan() == Plan { swaps: [circle("ab"), circle("ce")], value: 4, quality: :best }
+  expect market.plan(budget: 0) == Plan { swaps: [circle("ab")], value: 2, quality: :unfinished(4) }
+}
+
+test "a chain is rerouted around someone who withdraws" {
+  var market = Market.new(offers("da ab bc ac dc9"), 4, ["d"])
+  market.confirm(chain("dabc"))
+  market.withdraw("b")
+  expect market.plan().swaps == [chain("dac")]
+}
+
+fn expect_fair(plan: Plan, model: Model, promises: [Promise], gone: [Text]) {
+  handovers = plan.swaps.flat_map(handovers_of)
+  receivers = handovers.map(((_, receiver)) => receiver)
+  expect handovers.all(((giver, _)) => model.donors.has(giver) or receivers.has(giver))
+
+  people = plan.swaps.flat_map(swap => swap.people)
+  expect Set.of(people).size == people.size and not people.any(person => gone.has(person))
+  expect Set.of(model.all_swaps()).has_all(Set.of(plan.swaps))
+  expect promises.all(promise => plan.swaps.any(swap => promise.is_met_by(swap)))
+  expect plan.value == plan.swaps.sum(swap => model.worth(swap))
+}
+
+test "under any budget, a plan is fair and its quality is true" (seed: u32) {
+  var rng = random.new(seed)
+  model = random_model(edit rng, 7, 0.45)
+  best = model.best_value([], []) else panic("doing nothing is a plan")
+  market = Market.new(model.offers, model.longest_circle, model.donors, model.longest_chain)
+
+  var budget = 0
+  loop {
+    plan = market.plan(budget)
+    expect_fair(plan, model, [], [])
+    :unfinished(ceiling) = plan.quality else {
+      expect plan.value == best
+      return
+    }
+
+    expect plan.value <= best <= ceiling
+    budget = budget * 2 + rng.between(1, 200)
+  }
+}
+
+fn after_withdrawal(promise: Promise, person: Str) -> Promise? {
+  at = promise.swap.people.find(person) else return promise
+  if promise.swap.kind is :circle or at < 2 { return none }
+  Promise { swap: Swap { kind: :chain, people: promise.swap.people[..at] }, is_cut: true }
+}
+
+test "as people confirm and withdraw, each plan is the best that's left" (seed: u32) {
+  var rng = random.new(seed), promises = List<Promise>(), gone = List<Text>()
+  model = random_model(edit rng, 8, 0.35)
+  var market = Market.new(model.offers, model.longest_circle, model.donors, model.longest_chain)
+  for _ in 0..6 {
+    plan = market.plan()
+    expect_fair(plan, model, promises, gone)
+    expect plan.quality is :best and plan.value == model.best_value(promises, gone)
+
+    swap = rng.choice(plan.swaps + market.candidates().first_items(1)) else return
+    if rng.chance(0.7) {
+      market.confirm(swap)
+      promises.retain(promise => not promise.is_met_by(swap))
+      promises.push(Promise { swap, is_cut: false })
+    }
+
+    if rng.chance(0.6) and rng.choice(swap.people) is some(person) {
+      market.withdraw(person)
+      gone.push(person)
+      promises = promises.filter_map(promise => after_withdrawal(promise, person))
+    }
+  }
+}
