@@ -28,13 +28,17 @@ pub fn Candidates.members(self, id: Int) -> [u32] { @people[@entries[id].start..
 // How many people these candidates have, counting someone once for each.
 pub fn Candidates.total_size(self, ids: [Int]) -> Size { ids.sum(id => @members(id).size) }
 
-// Where several candidates have the same people, returns only the most valuable.
-pub fn Candidates.best_arrangements(self) -> List<Int> {
+// Where several candidates have the same people, keeps only the most valuable. The result is in
+// order of value, highest first.
+pub fn Candidates.best_arrangements(self) -> Candidates {
   var best = Map<List<u32>, Int>()
   for id in 0..@count() {
     edit kept = best.get_or_insert(@members(id).sorted(), id)
     if @value(id) > @value(kept) { kept = id }
   }
 
-  best.values()
+  var ids = best.values(), arranged = Candidates.new(@person_count)
+  ids.sort_by_int(id => -@value(id))
+  for id in ids { arranged.add(@kind(id), @members(id), @value(id)) }
+  arranged
 }

@@ -11,9 +11,15 @@ const scale = 1 << 20
 
 pub type Prices { amounts: List<i128>, total: i128 }
 
-// Prices that cover each of the `live` candidates.
-pub fn Prices.covering(candidates: Candidates, live: [Int]) -> Prices {
+// Raises some guesses until they cover each of the `live` candidates. Any guesses will do, but good
+// ones give a lower ceiling. Someone who is in none of those candidates costs nothing.
+pub fn Prices.covering(candidates: Candidates, live: [Int], guesses: [F64]) -> Prices {
   var amounts = List.filled(candidates.person_count, i128(0))
+  rounded = guesses.map(guess => (guess * F64(scale)).to_int_clamped(0, Int.max_value()))
+  for id in live {
+    for person in candidates.members(id) { amounts[person] = rounded[person] }
+  }
+
   for id in live {
     members = candidates.members(id)
     shortfall = i128(candidates.value(id)) * scale - cost(amounts, members)

@@ -4,12 +4,23 @@ import ./budget { Budget, OutOfBudget }
 import ./candidates { Candidates }
 import ./packing { Packing }
 import ./prices { Prices }
+import ./relaxation { Relaxation }
 
-// Pricing a branch and splitting it takes about this many steps for each person in each candidate.
-const steps_per_member = 10
+// A branch is split once this many rounds of pricing have closed less than a tenth of its gap.
+const patience = 3
 
-// The packings that use only the `live` candidates. None of them is worth more than `ceiling`.
-data Branch { live: List<Int>, ceiling: Int }
+// The gap is how far a branch's prices are from ruling it out.
+type Progress { gap: F64 = F64.infinity(), slow_rounds: Int = 0 }
+
+fn Progress.record(edit self, gap: F64) {
+  if gap < 0.9 * @gap { self = Progress { gap } } else { @slow_rounds += 1 }
+}
+
+fn Progress.has_stalled(self) -> Bool { @slow_rounds >= patience }
+
+// The packings that use only the relaxation's candidates. None of them is worth more than
+// `ceiling`.
+data Branch { relaxation: Relaxation, ceiling: Int, progress: Progress = Progress {} }
 
 // Any packing that's worth more than `best` is in one of the `open` branches.
 pub type Search {
@@ -21,22 +32,27 @@ pub type Search {
 }
 
 // Starts from a greedy packing, so that there's an answer even if the search gets no further.
-pub fn Search.new(take candidates: Candidates) -> Search {
-  var live = candidates.best_arrangements()
-  live.sort_by_int(id => -candidates.value(id))
-  best = Packing.greedy(candidates, live)
+pub fn Search.new(listed: Candidates) -> Search {
+  candidates = listed.best_arrangements()
+  ids = List.filled_by(candidates.count(), id => id)
+  best = Packing.greedy(candidates, ids)
 
-  var unit = 0, open = Heap<Branch>()
-  for id in live { unit = unit.gcd(candidates.value(id)) }
-  open.push(
-    Branch { ceiling: Int(Prices.covering(candidates, live).ceiling()), live },
-    is_more_promising,
-  )
-  Search { candidates, best, unit: max(unit, 1), open }
+  var unit = 0
+  for id in ids { unit = unit.gcd(candidates.value(id)) }
+
+  typical_price = F64(max(best.value, 1)) / F64(max(candidates.total_size(best.chosen), 1))
+  root = Branch {
+    relaxation: Relaxation.new(candidates, typical_price),
+    ceiling: Int(
+      Prices.covering(candidates, ids, List.filled(candidates.person_count, 0.0)).ceiling()
+    ),
+  }
+
+  Search { candidates, best, unit: max(unit, 1), open: Heap.of([root], is_more_promising) }
 }
 
 fn is_more_promising(a: Branch, b: Branch) -> Bool {
-  (a.ceiling, -a.live.size) > (b.ceiling, -b.live.size)
+  (a.ceiling, -a.relaxation.shares.size) > (b.ceiling, -b.relaxation.shares.size)
 }
 
 // No packing is worth more than this.
@@ -47,35 +63,50 @@ pub fn Search.ceiling(self) -> Int {
 
 pub fn Search.is_finished(self) -> Bool { @ceiling() == @best.value }
 
-// Explores the most promising branch. If the budget runs out, that branch stays open.
+// Works on the most promising branch. If the budget runs out, that branch stays open.
 pub fn Search.advance(edit self, edit budget: Budget) fails OutOfBudget {
-  branch = @open.peek() else return
-  parts = @explore(branch, edit budget)
-  @open.pop(is_more_promising)
-  for part in take parts { @open.push(part, is_more_promising) }
+  next = @open.peek() else return
+  budget.spend(next.relaxation.steps_per_round(@candidates))
+
+  var branch = @open.pop(is_more_promising) else panic("it was just seen")
+  @tighten(edit branch)
+  if branch.ceiling < @target() { return }
+
+  if branch.progress.has_stalled() { @split(branch) } else { @open.push(branch, is_more_promising) }
 }
 
-// Returns the parts of a branch that may still hold a better packing.
-fn Search.explore(edit self, take branch: Branch, edit budget: Budget) -> List<Branch>
-    fails OutOfBudget {
-  budget.spend(steps_per_member * (@candidates.total_size(branch.live) + @candidates.person_count))
-  prices = Prices.covering(@candidates, branch.live)
-  ceiling = Int(min(prices.ceiling(), branch.ceiling))
-  branch.live.retain(id => prices.may_reach(@best.value + @unit, @candidates, id))
+// The least that a better packing would be worth.
+fn Search.target(self) -> Int { @best.value + @unit }
 
-  packing = Packing.greedy(@candidates, branch.live)
+fn Search.consider(edit self, order: [Int]) {
+  packing = Packing.greedy(@candidates, order)
   if packing.value > @best.value { @best = packing }
+}
 
-  // With no overlap, the greedy packing took everything.
-  (a, b) = contested_pair(@candidates, branch.live) else return []
+// Lowers a branch's ceiling, and drops the candidates that can't be in a better packing.
+fn Search.tighten(edit self, edit branch: Branch) {
+  edit relaxation = branch.relaxation
+  relaxation.improve(@candidates)
+  @consider(relaxation.ids_by_share())
+
+  prices = Prices.covering(@candidates, relaxation.ids(), relaxation.prices())
+  relaxation.retain(@candidates, id => prices.may_reach(@target(), @candidates, id))
+  branch.ceiling = Int(min(prices.ceiling(), branch.ceiling))
+  branch.progress.record(F64(prices.ceiling() - @best.value))
+}
+
+fn Search.split(edit self, branch: Branch) {
+  order = branch.relaxation.ids_by_share()
+
+  // If nothing overlaps, the branch's best packing is all of it.
+  (a, b) = contested_pair(@candidates, order) else return @consider(order)
 
   // In any packing, these two people are together or apart.
-  [true, false].map(is_together => {
-    Branch {
-      live: branch.live.filter(id => fits(@candidates.members(id), a, b, is_together)),
-      ceiling,
-    }
-  })
+  for is_together in [true, false] {
+    var relaxation = branch.relaxation
+    relaxation.retain(@candidates, id => fits(@candidates.members(id), a, b, is_together))
+    @open.push(Branch { relaxation, ceiling: branch.ceiling }, is_more_promising)
+  }
 }
 
 fn fits(members: [u32], a: u32, b: u32, is_together: Bool) -> Bool {

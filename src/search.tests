@@ -43,7 +43,7 @@ test "the best value is always between what was found and the ceiling" (seed: u3
   }
 
   chosen = search.best.chosen
-  people = chosen.flat_map(id => copy candidates.members(id))
+  people = chosen.flat_map(id => copy search.candidates.members(id))
   expect Set.of(people).size == people.size
-  expect search.best.value == expected and chosen.sum(id => candidates.value(id)) == expected
+  expect search.best.value == expected and chosen.sum(id => search.candidates.value(id)) == expected
 }
