@@ -8,16 +8,16 @@
 import ./candidates { Candidates }
 
 // How many times each call to `improve` goes over the candidates that have a share.
-const sweeps = 16
+const sweeps = 8
 
 // About how many times a round of the search goes over all of the candidates.
 const passes = 8
 
 // How far a price moves when its person is overbooked by one, as a part of a typical price.
-const stiffness = 0.1
+const stiffness = 0.3
 
 // How much of each sweep's price movement becomes permanent. At 1 the prices may never settle.
-const damping = 0.5
+const damping = 0.25
 
 // How much of a candidate is used, from 0 to about 1.
 pub data Share { id: Int, amount: F64 }

@@ -2,6 +2,7 @@
 
 import ./budget { Budget, OutOfBudget }
 import ./candidates { Candidates }
+import ./dive { Dive }
 import ./packing { Packing }
 import ./prices { Prices }
 import ./relaxation { Relaxation }
@@ -29,6 +30,9 @@ pub type Search {
   // Every packing's value is a multiple of this.
   unit: Int,
   open: Heap<Branch>,
+  dive: Dive? = none,
+  // The steps spent on branches, less those spent on dives. A dive starts only when it's positive.
+  dive_credit: Int = 0,
 }
 
 // Starts from a greedy packing, so that there's an answer even if the search gets no further.
@@ -63,10 +67,24 @@ pub fn Search.ceiling(self) -> Int {
 
 pub fn Search.is_finished(self) -> Bool { @ceiling() == @best.value }
 
-// Works on the most promising branch. If the budget runs out, that branch stays open.
+// Does a round of work, or nothing if the budget doesn't cover one.
 pub fn Search.advance(edit self, edit budget: Budget) fails OutOfBudget {
+  edit dive = @dive else return @advance_branch(edit budget)
+  steps = dive.relaxation.steps_per_round(@candidates)
+  budget.spend(steps)
+  @dive_credit -= steps
+
+  packing = dive.advance(@candidates)
+  if dive.is_finished() { @dive = none }
+  @consider(packing)
+}
+
+// Works on the most promising branch.
+fn Search.advance_branch(edit self, edit budget: Budget) fails OutOfBudget {
   next = @open.peek() else return
-  budget.spend(next.relaxation.steps_per_round(@candidates))
+  steps = next.relaxation.steps_per_round(@candidates)
+  budget.spend(steps)
+  @dive_credit += steps
 
   var branch = @open.pop(is_more_promising) else panic("it was just seen")
   @tighten(edit branch)
@@ -78,8 +96,7 @@ pub fn Search.advance(edit self, edit budget: Budget) fails OutOfBudget {
 // The least that a better packing would be worth.
 fn Search.target(self) -> Int { @best.value + @unit }
 
-fn Search.consider(edit self, order: [Int]) {
-  packing = Packing.greedy(@candidates, order)
+fn Search.consider(edit self, take packing: Packing) {
   if packing.value > @best.value { @best = packing }
 }
 
@@ -87,7 +104,7 @@ fn Search.consider(edit self, order: [Int]) {
 fn Search.tighten(edit self, edit branch: Branch) {
   edit relaxation = branch.relaxation
   relaxation.improve(@candidates)
-  @consider(relaxation.ids_by_share())
+  @consider(Packing.greedy(@candidates, relaxation.ids_by_share()))
 
   prices = Prices.covering(@candidates, relaxation.ids(), relaxation.prices())
   relaxation.retain(@candidates, id => prices.may_reach(@target(), @candidates, id))
@@ -99,7 +116,10 @@ fn Search.split(edit self, branch: Branch) {
   order = branch.relaxation.ids_by_share()
 
   // If nothing overlaps, the branch's best packing is all of it.
-  (a, b) = contested_pair(@candidates, order) else return @consider(order)
+  (a, b) =
+    contested_pair(@candidates, order) else return @consider(Packing.greedy(@candidates, order))
+
+  if @dive_credit > 0 { @dive = Dive.new(branch.relaxation) }
 
   // In any packing, these two people are together or apart.
   for is_together in [true, false] {

@@ -1,5 +1,6 @@
 // Markets that are too large for the model, and that the search should still do well on.
 
+import random
 import swaps { Market, Offer }
 
 test "many separate groups are each searched by themselves" {
@@ -15,4 +16,28 @@ test "many separate groups are each searched by themselves" {
 
   plan = Market.new(offers, 2).plan(budget: 20_000_000)
   expect plan.quality is :best and plan.value == 200 * (22 + 24)
+}
+
+// Everyone has one offer that belongs to a circle of three, and some random ones to hide it. So the
+// best plan serves everyone.
+fn hidden_circles(circle_count: Size, decoys_each: Size) -> List<Offer> {
+  var rng = random.new(7), offers = List<Offer>()
+  count = 3 * circle_count
+  for giver in 0..count {
+    offers.push(Offer { giver: "{giver}", receiver: "{(giver + circle_count) % count}" })
+    for _ in 0..decoys_each {
+      offers.push(Offer {
+        giver: "{giver}",
+        receiver: "{(giver + rng.between(1, count - 1)) % count}",
+      })
+    }
+  }
+
+  rng.shuffle(edit offers)
+  offers
+}
+
+test "a plan that serves all of 300 people is found, and known to be best" {
+  plan = Market.new(hidden_circles(100, 30), 3).plan(budget: 100_000_000)
+  expect plan.value == 300 and plan.quality is :best
 }
