@@ -18,3 +18,14 @@ pub fn Budget.spend(edit self, steps: Size) fails OutOfBudget {
   if steps > @left { fail OutOfBudget {} }
   @left -= steps
 }
+
+// Lets some work spend at most one part in `parts` of what's left.
+pub fn Budget.with_part<T>(edit self, parts: Size, work: fn(edit Budget) -> T) -> T {
+  require parts >= 1
+
+  var part = Budget.new(@left / parts)
+  @left -= part.left
+  outcome = work(edit part)
+  @left += part.left
+  outcome
+}

@@ -1,53 +1,80 @@
 // Makes a plan: lists the candidates, searches among them, and says how good the result is.
 
 import ./budget { Budget, OutOfBudget }
-import ./candidates { Candidates }
 import ./groups { separate_groups }
 import ./ledger { Booking, Ledger }
 import ./listing { list_candidates }
-import ./plan { Plan, Quality, total_value }
+import ./plan { Quality, total_value }
 import ./pool { Pool }
 import ./search { Search }
 import ./swap { Swap }
 import ./terms { Terms }
 
+// What it costs to read an offer into a pool again.
+const steps_per_offer = 30
+
+// `ceiling` is the most that any plan could add to the draft that the attempt started from.
+data Attempt { has_listed_all: Bool, has_searched_all: Bool, has_added: Bool, ceiling: Int }
+
 // Returns the confirmed swaps along with the new ones.
 pub fn propose(terms: Terms, confirmed: Ledger, steps: Size) -> (List<Swap>, Quality) {
   var budget = Budget.new(steps), draft = copy confirmed
-  pool = Pool.new(terms, draft)
-  listing = list_candidates(pool, edit budget)
+  first = add_swaps(terms, edit draft, edit budget)
 
-  outcome = search_groups(pool, listing.candidates, edit draft, edit budget)
-  if listing.is_complete and outcome.is_finished { return (draft.swaps(), :best) }
+  // If there were too many candidates to list, the people who are left over may still have some.
+  // There are fewer of them each time, so the listing reaches longer circles, and the chains grow.
+  var latest = first
+  while latest.has_added and not latest.has_listed_all {
+    budget.spend(terms.values.size * steps_per_offer) catch OutOfBudget(_) { break }
+    latest = add_swaps(terms, edit draft, edit budget)
+  }
 
-  // The search's ceiling says nothing about candidates that it wasn't given.
-  ceiling = if listing.is_complete { outcome.ceiling } else { pool.ceiling() }
-  (draft.swaps(), :unfinished(total_value(confirmed.swaps(), terms) + ceiling))
+  // Only the first attempt had every choice open to it.
+  (draft.swaps(), first.quality(total_value(confirmed.swaps(), terms)))
 }
 
-data Outcome { is_finished: Bool, ceiling: Int }
+fn Attempt.quality(self, confirmed_value: Int) -> Quality {
+  claim (result is :best) == (@has_listed_all and @has_searched_all)
 
-// Adds the best packing that it finds to the draft.
-fn search_groups(
-  pool: Pool,
-  candidates: Candidates,
-  edit draft: Ledger,
-  edit budget: Budget,
-) -> Outcome {
-  groups = separate_groups(candidates)
+  if @has_listed_all and @has_searched_all {
+    :best
+  } else {
+    :unfinished(confirmed_value + @ceiling)
+  }
+}
+
+// Adds the best swaps that it finds for the people whom the draft leaves free.
+fn add_swaps(terms: Terms, edit draft: Ledger, edit budget: Budget) -> Attempt {
+  pool = Pool.new(terms, draft)
+
+  // Candidates are of little use without steps to search them, and a listing that's cut short needs
+  // another attempt after it.
+  listing = budget.with_part(3, (edit part) => list_candidates(pool, edit part))
+  groups = separate_groups(listing.candidates)
   var searches = groups.map(group => Search.new(group.candidates))
-  take_turns(edit searches, edit budget)
+  budget.with_part(
+    if listing.is_complete { 1 } else { 2 },
+    (edit part) => take_turns(edit searches, edit part),
+  )
 
   for at, search in searches {
     for id in search.best.chosen {
       members = search.candidates.members(id).map(person => groups[at].people[person])
-      draft.book(Booking { swap: pool.swap_of(search.candidates.kind(id), members, draft) })
+      swap = pool.swap_of(search.candidates.kind(id), members, draft)
+      draft.book(Booking { is_open: swap.kind is :chain, swap })
     }
   }
 
-  Outcome {
-    is_finished: searches.all(search => search.is_finished()),
-    ceiling: searches.sum(search => search.ceiling()),
+  Attempt {
+    has_listed_all: listing.is_complete,
+    has_searched_all: searches.all(search => search.is_finished()),
+    has_added: not searches.is_empty(),
+    // A search's ceiling says nothing about candidates that it wasn't given.
+    ceiling: if listing.is_complete {
+      searches.sum(search => search.ceiling())
+    } else {
+      pool.ceiling()
+    },
   }
 }
 

@@ -41,3 +41,32 @@ test "a plan that serves all of 300 people is found, and known to be best" {
   plan = Market.new(hidden_circles(100, 30), 3).plan(budget: 100_000_000)
   expect plan.value == 300 and plan.quality is :best
 }
+
+fn everyone_suits_everyone(count: Size) -> List<Offer> {
+  var offers = List<Offer>()
+  for giver in 0..count {
+    for distance in 1..count {
+      offers.push(Offer { giver: "{giver}", receiver: "{(giver + distance) % count}" })
+    }
+  }
+
+  offers
+}
+
+test "with too many candidates to list, the people left over get another attempt" {
+  plan = Market.new(everyone_suits_everyone(60), 60).plan(budget: 600_000)
+  expect plan.value >= 50 and plan.quality == :unfinished(60)
+}
+
+test "a chain grows past the length that could be listed, but not past its limit" {
+  // Each of the two people on a rung suits both of those on the next.
+  var offers = List<Offer>()
+  for rung in 0..40 {
+    for (from, to) in [("a", "a"), ("a", "b"), ("b", "a"), ("b", "b")] {
+      offers.push(Offer { giver: "{from}{rung}", receiver: "{to}{rung + 1}" })
+    }
+  }
+
+  plan = Market.new(offers, 30, ["a0"]).plan(budget: 5_000_000)
+  expect plan.swaps.map(swap => swap.people.size) == [30] and plan.quality is :unfinished(_)
+}
