@@ -107,7 +107,10 @@ fn Search.tighten(edit self, edit branch: Branch) {
   @consider(Packing.greedy(@candidates, relaxation.ids_by_share()))
 
   prices = Prices.covering(@candidates, relaxation.ids(), relaxation.prices())
-  relaxation.retain(@candidates, id => prices.may_reach(@target(), @candidates, id))
+  relaxation.retain(
+    @candidates,
+    id => prices.may_reach(@target(), @candidates.members(id), @candidates.value(id)),
+  )
   branch.ceiling = Int(min(prices.ceiling(), branch.ceiling))
   branch.progress.record(F64(prices.ceiling() - @best.value))
 }
