@@ -64,11 +64,14 @@ fn Pool.number_of(edit self, name: Str, edit numbers: Map<Text, u32>) -> u32 {
 // Turns a candidate back into names. If it continues an open chain, this is the whole chain.
 pub fn Pool.swap_of(self, kind: Kind, members: [u32], ledger: Ledger) -> Swap {
   people = members.map(member => @names[member])
-  if ledger.open_chain_ending_at(people[0]) is some(chain) {
-    return Swap.chain(chain.people + people[1..])
+  if kind is :circle {
+    // The numbers change from one plan to the next, and the same circle should still compare equal.
+    first = people.find_min_by(name => name[..]) else panic("a candidate has people")
+    return Swap.circle(people[first..] + people[..first])
   }
 
-  Swap { kind, people }
+  chain = ledger.open_chain_ending_at(people[0]) else return Swap.chain(people)
+  Swap.chain(chain.people + people[1..])
 }
 
 // What the pool would be worth if everyone's most valuable offer were taken.

@@ -20,7 +20,7 @@ test "the most valuable circle gives way to two that are worth more together" {
 test "only a donor starts a chain, and a donor may join a circle instead" {
   expect Market.new(offers("da ab"), 3).plan().swaps == []
   expect Market.new(offers("da ab bc"), 3, ["d"]).plan().swaps == [chain("dab")]
-  expect Market.new(offers("da ab bd"), 3, ["d"]).plan().swaps == [circle("dab")]
+  expect Market.new(offers("da ab bd"), 3, ["d"]).plan().swaps == [circle("abd")]
 }
 
 test "a swap that's worth nothing still happens if it's in nobody's way" {
@@ -41,6 +41,13 @@ test "a chain is rerouted around someone who withdraws" {
   market.confirm(chain("dabc"))
   market.withdraw("b")
   expect market.plan().swaps == [chain("dac")]
+}
+
+test "a circle is written the same way in every plan" {
+  var market = Market.new(offers("xc bc ca ab"), 3)
+  expect market.plan().swaps == [circle("abc")]
+  market.withdraw("x")
+  expect market.plan().swaps == [circle("abc")]
 }
 
 fn expect_fair(plan: Plan, model: Model, promises: [Promise], gone: [Text]) {
