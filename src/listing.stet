@@ -21,6 +21,9 @@ type Lister {
   givers: Graph,
   // Each person's strongly connected component, which a circle can't leave.
   regions: List<u32>,
+  // A circle is traced only from its person with the lowest rank. Those with the most offers rank
+  // lowest, so that their offers aren't read again from each of their neighbors.
+  ranks: List<u32>,
   is_on_path: List<Bool>,
   // For each person in `near`, how many handovers it takes to get back to the circle's start.
   distances: List<Int?>,
@@ -36,10 +39,17 @@ pub fn list_candidates(pool: Pool, edit budget: Budget) -> Listing {
 fn Lister.new(pool: Pool) -> Lister {
   count = pool.names.size
   receivers = Graph.of_u32_lists(pool.links.map(links => links.map(link => link.receiver)))
+  givers = receivers.reversed()
+
+  var busiest_first = List.filled_by(count, person => person), ranks = List.filled(count, u32(0))
+  busiest_first.sort_by_int(person => -(pool.links[person].size + givers.successors(person).size))
+  for rank, person in busiest_first { ranks[person] = u32(rank) }
+
   Lister {
     found: Candidates.new(count),
-    givers: receivers.reversed(),
+    givers,
     regions: receivers.strongly_connected_components().labels,
+    ranks,
     is_on_path: List.filled(count, false),
     distances: List.filled(count, none),
     near: [],
@@ -69,7 +79,7 @@ fn Lister.list_by_length(edit self, pool: Pool, edit budget: Budget) fails OutOf
 }
 
 // Lists a start's candidates that have at least `shortest` people, and returns whether it may have
-// some that are over its limit. A circle is only traced from its lowest-numbered person.
+// some that are over its limit.
 fn Lister.trace_from(
   edit self,
   pool: Pool,
@@ -128,7 +138,7 @@ fn Lister.people_needed(self, start: Start, person: u32, far: Int?) -> Int? {
 }
 
 fn Lister.may_join_circle(self, start: Start, person: u32) -> Bool {
-  person > start.person and @regions[person] == @regions[start.person]
+  @ranks[person] > @ranks[start.person] and @regions[person] == @regions[start.person]
 }
 
 // Searches backward from a circle's start, for half of its length. Returns the least distance that

@@ -28,6 +28,13 @@ test "a very long circle is found under a limit that's as good as none" {
   expect Market.new(ring, 1 << 56).candidates(1_000_000).map(swap => swap.people.size) == [2000]
 }
 
+test "someone who could swap with everyone costs little, even if they're named last" {
+  to_hub = List.filled_by(1000, n => Offer { giver: "{n}", receiver: "hub" })
+  from_hub = List.filled_by(1000, n => Offer { giver: "hub", receiver: "{n}" })
+  unreturned = List.filled_by(1000, n => Offer { giver: "{n}", receiver: "other" })
+  expect Market.new(unreturned + to_hub + from_hub, 3).candidates(budget: 300_000).size == 1000
+}
+
 fn spellings(swap: Swap) -> List<Swap> {
   if swap.kind is :chain { return [swap] }
   List.filled_by(swap.people.size, at => Swap.circle(swap.people[at..] + swap.people[..at]))
