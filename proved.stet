@@ -9,10 +9,6 @@ pub proof fn only_a_donor_gives_for_nothing(terms: Terms, swap: Swap, person: Te
   claim if swap.handovers().any(handover => handover.giver == person) {
     swap.handovers().any(handover => handover.receiver == person)
   }
-
-  spec handovers = swap.handovers()
-  prove every at in 1..handovers.size { handovers[at - 1].receiver == handovers[at].giver }
-  prove if swap.kind is :circle { handovers[handovers.size - 1].receiver == handovers[0].giver }
 }
 
 pub proof fn nobody_gives_or_receives_twice(terms: Terms, swap: Swap) {

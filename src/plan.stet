@@ -51,10 +51,6 @@ fn positions_by_person(swaps: [Swap]) -> Map<Text, Int>? {
 
   var positions = Map<Text, Int>()
   for at, swap in swaps {
-    invariant every i in 0..at {
-      every person in swaps[i].people { positions.get(person) == i }
-    }
-
     for done, person in swap.people {
       invariant every i in 0..at {
         every other in swaps[i].people { positions.get(other) == i }

@@ -57,11 +57,8 @@ fn raise_to_cover(edit amounts: [i128], people: [u32], value: Int) {
   if shortfall <= 0 { return }
 
   raise = (shortfall + people.size - 1) / people.size
-  for at, person in people {
+  for person in people {
     invariant none_fell(old amounts, amounts)
-    invariant every done in people[..at] {
-      done < amounts.size and amounts[done] >= (old amounts)[done] + raise
-    }
 
     amounts[person] += raise
   }

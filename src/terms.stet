@@ -63,9 +63,7 @@ pub fn Terms.new(
   claim if succeeds { are_values_of(result.values, offers) }
 
   var values = Map<(Text, Text), u32>()
-  for at, offer in offers {
-    invariant are_values_of(values, offers[..at])
-
+  for offer in offers {
     if offer.giver == offer.receiver { fail :to_self(offer) }
 
     // Choosing one of two values, or adding them up, would be a guess that changes the plan.

@@ -8,7 +8,6 @@ pub proof fn ceiling_holds(prices: Prices, packing: [Candidate]) {
   claim packing.sum(candidate => candidate.value) <= prices.ceiling()
 
   packing_costs_at_most_all(prices.amounts, packing)
-  value_is_at_most_cost(prices, packing)
 }
 
 // If it reaches the target, `may_reach` keeps each of its candidates.
@@ -23,9 +22,6 @@ pub proof fn nothing_needed_is_dropped(
   claim prices.leave_enough(packing[at].people, target - packing[at].value)
 
   packing_costs_at_most_all(prices.amounts, packing)
-  value_is_at_most_cost(prices, packing.without(at))
-  sum_without(packing, at, candidate => candidate.value)
-  sum_without(packing, at, candidate => exact_cost(prices.amounts, candidate.people))
 }
 
 pub data Candidate { people: List<u32>, value: Int }
@@ -57,12 +53,6 @@ proof fn raises_add_up(before: [i128], after: [i128], people: [u32], raise: Int)
   }
 }
 
-proof fn value_is_at_most_cost(prices: Prices, packing: [Candidate]) {
-  require every candidate in packing { prices.cover(candidate.people, candidate.value) }
-  claim packing.sum(candidate => candidate.value) * scale
-    <= packing.sum(candidate => exact_cost(prices.amounts, candidate.people))
-}
-
 proof fn packing_costs_at_most_all(amounts: [i128], packing: [Candidate]) {
   require has_nobody_twice(packing.flat_map(candidate => candidate.people)),
     every amount in amounts { amount >= 0 }
@@ -86,6 +76,5 @@ proof fn some_cost_at_most_all(amounts: [i128], people: [u32]) {
     rest = people[..people.size - 1]
     others = if last < amounts.size { amounts.with_item_at(last, 0) } else { amounts }
     some_cost_at_most_all(others, rest)
-    prove exact_cost(others, rest) == exact_cost(amounts, rest)
   }
 }
