@@ -58,7 +58,7 @@ fn add_swaps(terms: Terms, edit draft: Ledger, edit budget: Budget) -> Attempt {
   )
 
   for at, search in searches {
-    for id in search.best.chosen {
+    for id in search.best_topped_up().chosen {
       members = search.candidates.members(id).map(person => groups[at].people[person])
       swap = pool.swap_of(search.candidates.kind(id), members, draft)
       draft.book(Booking { is_open: swap.kind is :chain, swap })

@@ -38,18 +38,17 @@ pub type Search {
 // Starts from a greedy packing, so that there's an answer even if the search gets no further.
 pub fn Search.new(listed: Candidates) -> Search {
   candidates = listed.best_arrangements()
-  ids = List.filled_by(candidates.count(), id => id)
+  ids = candidates.ids()
   best = Packing.greedy(candidates, ids)
 
   var unit = 0
   for id in ids { unit = unit.gcd(candidates.value(id)) }
 
   typical_price = F64(max(best.value, 1)) / F64(max(candidates.total_size(best.chosen), 1))
+  prices = Prices.covering(candidates, ids, List.filled(candidates.person_count, 0.0))
   root = Branch {
     relaxation: Relaxation.new(candidates, typical_price),
-    ceiling: Int(
-      Prices.covering(candidates, ids, List.filled(candidates.person_count, 0.0)).ceiling()
-    ),
+    ceiling: Int(prices.ceiling()),
   }
 
   Search { candidates, best, unit: max(unit, 1), open: Heap.of([root], is_more_promising) }
@@ -66,6 +65,11 @@ pub fn Search.ceiling(self) -> Int {
 }
 
 pub fn Search.is_finished(self) -> Bool { @ceiling() == @best.value }
+
+// The best packing came from a branch that may have dropped a candidate that still fits beside it.
+pub fn Search.best_topped_up(self) -> Packing {
+  Packing.greedy(@candidates, @best.chosen + @candidates.ids())
+}
 
 // Does a round of work, or nothing if the budget doesn't cover one.
 pub fn Search.advance(edit self, edit budget: Budget) fails OutOfBudget {

@@ -47,3 +47,18 @@ test "the best value is always between what was found and the ceiling" (seed: u3
   expect Set.of(people).size == people.size
   expect search.best.value == expected and chosen.sum(id => search.candidates.value(id)) == expected
 }
+
+test "wherever the search stops, no candidate is left out whose people are all free" (seed: u32) {
+  var rng = random.new(seed), budget = Budget.new(rng.below(100_000))
+  var search = Search.new(random_candidates(edit rng, 30, 60))
+  while not search.is_finished() {
+    search.advance(edit budget) catch OutOfBudget(_) { break }
+  }
+
+  packing = search.best_topped_up()
+  taken = packing.chosen.flat_map(id => copy search.candidates.members(id))
+  expect search.best.value <= packing.value <= search.ceiling()
+  for id in search.candidates.ids() {
+    expect search.candidates.members(id).any(person => taken.has(person))
+  }
+}
