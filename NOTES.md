@@ -22,3 +22,14 @@
 6. A plan is called best only if the search finished, and then no permitted plan is worth more.
 
 ## Other rules
+- Names are compared byte for byte, so "Ann" and "ann" are two people.
+- A limit below 2 isn't an error. It allows no swap of that kind.
+- A listed swap that's worth 0 is planned if all of its people are otherwise free.
+- The same calls in the same order always give the same plan. Which of two equally good plans that is
+  can depend on the order of the offers.
+- Plans and candidates write a circle from its first name in byte order. A confirmed circle stays as
+  it was written, and confirming it again from another of its people is refused as an overlap.
+- A plan that reaches its ceiling is still `unfinished` if some candidates weren't listed.
+- A chain that a withdrawal has cut can no longer be continued once it's confirmed again, whether
+  longer or as it stands. If only its donor is left, it's released.
+- A withdrawal can't be undone, and repeating one is harmless.
