@@ -7,12 +7,17 @@ import ./plan { Plan, are_separate, follows_the_rules, keeps_all, total_value }
 import ./planner { propose }
 import ./pool { Pool }
 import ./swap { Swap }
-import ./terms { BadOffer, Offer, Refusal, Terms, are_values_of }
+import ./terms { BadOffer, Offer, Refusal, Terms, are_consistent, are_values_of }
 
 pub type Market { terms: Terms, people: Set<Text>, ledger: Ledger }
   // Whoever withdraws, each swap that's still confirmed can take place.
   claim every person: Text {
     if @ledger.booking_of(person) is some(booking) { @terms.allows(booking.swap) }
+  }
+  // Nobody loses the right to withdraw, and no withdrawal is undone.
+  claim every method { identical(@people, old @people) }
+  claim every method {
+    every person in old @terms.withdrawn { @terms.withdrawn.has(person) }
   }
 
 pub data UnknownPerson { name: Text }
@@ -29,11 +34,25 @@ pub fn Market.new(
   donors: [Text] = [],
   longest_chain: Size? = none,
 ) -> Market fails BadOffer {
+  claim succeeds == are_consistent(offers)
   claim if succeeds {
     are_values_of(result.terms.values, offers)
       and result.terms.longest_circle == longest_circle
       and result.terms.longest_chain == (longest_chain else longest_circle)
       and every person: Text { result.terms.donors.has(person) == donors.has(person) }
+  }
+
+  // These are the people who may withdraw.
+  claim if succeeds {
+    every person: Text {
+      result.people.has(person)
+        == (donors.has(person)
+          or any offer in offers { offer.giver == person or offer.receiver == person })
+    }
+  }
+
+  claim if succeeds {
+    result.terms.withdrawn.is_empty() and result.ledger.bookings.is_empty()
   }
 
   terms = Terms.new(offers, donors, longest_circle, longest_chain else longest_circle)

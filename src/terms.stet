@@ -53,6 +53,7 @@ pub fn Terms.new(
   longest_circle: Size,
   longest_chain: Size,
 ) -> Terms fails BadOffer {
+  claim succeeds == are_consistent(offers)
   claim if succeeds {
     result.longest_circle == longest_circle
       and result.longest_chain == longest_chain
@@ -72,6 +73,15 @@ pub fn Terms.new(
   }
 
   Terms { values, donors: Set.of(donors), longest_circle, longest_chain }
+}
+
+// Nobody has an offer to themselves, and no offer has two values.
+pub spec fn are_consistent(offers: [Offer]) -> Bool {
+  every a in offers {
+    a.giver != a.receiver and every b in offers {
+      a.giver != b.giver or a.receiver != b.receiver or a.value == b.value
+    }
+  }
 }
 
 pub spec fn are_values_of(values: Map<(Text, Text), u32>, offers: [Offer]) -> Bool {

@@ -59,3 +59,8 @@ test "withdrawing twice is harmless, and a stranger can't withdraw" {
   market.withdraw("a")
   expect market.withdraw("A") fails UnknownPerson { name: "A" }
 }
+
+test "a donor in no offer can withdraw, and so can someone who only gives or only receives" {
+  var market = Market.new(offers("ab"), 3, ["d"])
+  expect market.withdraw(each("a", "b", "d")) succeeds
+}
