@@ -9,6 +9,8 @@ import ./pool { Pool }
 import ./swap { Swap }
 import ./terms { BadOffer, Offer, Refusal, Terms, are_consistent, are_values_of }
 
+part proofs/market
+
 pub type Market { terms: Terms, people: Set<Text>, ledger: Ledger }
   // Whoever withdraws, each swap that's still confirmed can take place.
   claim every person: Text {
@@ -94,9 +96,22 @@ pub fn Market.candidates(self, budget: Size = default_budget) -> List<Swap> fail
 // Adds up the offers that a swap uses. Returns none if one of its handovers wasn't offered.
 pub fn Market.value_of(self, swap: Swap) -> Int? { @terms.value_of(swap) }
 
-pub fn Market.confirmed(self) -> List<Swap> { @ledger.swaps() }
+pub fn Market.confirmed(self) -> List<Swap> {
+  claim are_separate(result)
+  claim every swap in result {
+    @terms.allows(swap) and every person in swap.people { @confirmed_for(person) == swap }
+  }
+
+  claim every person: Text {
+    if @confirmed_for(person) is some(swap) { result.has(swap) }
+  }
+
+  @ledger.swaps()
+}
 
 pub fn Market.confirmed_for(self, person: Str) -> read Swap? {
+  claim result == @ledger.booking_of(person)?.swap
+
   (try @ledger.booking_of(person)).swap
 }
 
@@ -104,14 +119,21 @@ pub fn Market.confirmed_for(self, person: Str) -> read Swap? {
 // twice is harmless.
 pub fn Market.confirm(edit self, swap: Swap) fails Refusal {
   claim succeeds
-    == (@terms.allows(swap)
-      and every person in swap.people { not (old @ledger).clashes(person, swap) })
+    == (@terms.allows(swap) and every person in swap.people {
+      if (old @ledger).booking_of(person) is some(booking) { booking.is_kept_by(swap) }
+    })
+
   claim identical(@terms, old @terms)
   claim if fails { identical(self, old self) }
   claim if succeeds {
     every person in swap.people {
       @ledger.booking_of(person) == Booking { swap, is_open: false }
     }
+  }
+
+  // Everyone outside the swap is left exactly as they were.
+  claim every other: Text {
+    swap.people.has(other) or @ledger.booking_of(other) == (old @ledger).booking_of(other)
   }
 
   // Nobody loses a confirmed swap to a later one.
@@ -152,13 +174,27 @@ pub fn Market.withdraw(edit self, person: Str) fails UnknownPerson {
     }
   }
 
-  // So are the handovers that come before this person in their own chain.
+  // Nobody is given a swap that they didn't confirm.
+  claim every other: Text {
+    if (old self).confirmed_for(other) is none { @confirmed_for(other) is none }
+  }
+
+  // This person's circle is released whole.
+  claim if succeeds and (old self).confirmed_for(person) is some(swap) and swap.kind is :circle {
+    every other in swap.people { @confirmed_for(other) is none }
+  }
+
+  // Their chain keeps the handovers before them, and may be continued. The people after them are
+  // released, and so is a donor who is left alone.
   claim if succeeds and (old self).confirmed_for(person) is some(swap) and swap.kind is :chain {
-    every at in 2..swap.people.size {
-      if swap.people[at] == person {
-        @confirmed_for(swap.people[0]) is some(left)
-          and left.kind is :chain
-          and left.people == swap.people[..at]
+    swap.people.find(person) is some(cut) and every at, other in swap.people {
+      if at < cut and cut >= 2 {
+        @ledger.booking_of(other) is some(left)
+          and left.is_open
+          and left.swap.kind is :chain
+          and left.swap.people == swap.people[..cut]
+      } else {
+        @confirmed_for(other) is none
       }
     }
   }

@@ -1,0 +1,23 @@
+// Rules that take more than one call to state. Nothing runs these functions.
+
+part of market
+
+// After a withdrawal, the chain can be confirmed with any permitted ending whose people are free.
+pub fn cut_chain_can_go_on(edit market: Market, person: Str, longer: Swap)
+    fails UnknownPerson | Refusal {
+  claim if (old market).confirmed_for(person) is some(chain)
+      and chain.kind is :chain
+      and chain.people.find(person) is some(cut)
+      and market.people.has(person)
+      and market.terms.allows(longer)
+      and longer.kind is :chain
+      and chain.people[..cut].is_prefix_of(longer.people)
+      and (every other in longer.people {
+        chain.people.has(other) or (old market).confirmed_for(other) is none
+      }) {
+    succeeds and market.confirmed_for(longer.people[0]) == longer
+  }
+
+  market.withdraw(person)
+  market.confirm(longer)
+}
