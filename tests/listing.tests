@@ -1,6 +1,6 @@
 import random
 import swaps { Market, Offer, OutOfBudget, Swap }
-import ./model { Model, random_model }
+import ./model { Model, Promise, after_withdrawal, random_model }
 import ./shorthand { chain, circle, offers }
 
 test "circles and chains are listed up to their limits" {
@@ -61,4 +61,27 @@ test "so is every long one" (seed: u32) {
     longest_circle: rng.between(6, 14),
     longest_chain: rng.between(6, 14),
   })
+}
+
+test "as people confirm and withdraw, every new swap is listed exactly once" (seed: u32) {
+  var rng = random.new(seed), promises = List<Promise>(), gone = List<Text>()
+  model = Model { ..random_model(edit rng, 8, 0.3), donors: ["p0", "p1"] }
+  var market = Market.new(model.offers, model.longest_circle, model.donors, model.longest_chain)
+  for _ in 0..6 {
+    promised = Set.of(promises.flat_map(promise => spellings(promise.swap)))
+    expected = model.open_swaps(promises, gone).filter(swap => not promised.has(swap))
+    listed = market.candidates().flat_map(spellings)
+    expect listed.size == expected.size and Set.of(listed) == Set.of(expected)
+
+    swap = rng.choice(expected) else return
+    market.confirm(swap)
+    promises.retain(promise => not promise.is_met_by(swap))
+    promises.push(Promise { swap, is_cut: false })
+
+    if rng.chance(0.7) and rng.choice(swap.people.last_items(3)) is some(person) {
+      market.withdraw(person)
+      gone.push(person)
+      promises = promises.filter_map(promise => after_withdrawal(promise, person))
+    }
+  }
 }

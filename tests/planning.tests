@@ -1,6 +1,6 @@
 import random
 import swaps { Market, Plan, Swap }
-import ./model { Model, Promise, handovers_of, random_model }
+import ./model { Model, Promise, after_withdrawal, handovers_of, random_model }
 import ./shorthand { chain, circle, offers }
 
 test "a circle of three works where no pair does" {
@@ -80,12 +80,6 @@ test "under any budget, a plan is fair and its quality is true" (seed: u32) {
     expect plan.value <= best <= ceiling
     budget = budget * 2 + rng.between(1, 200)
   }
-}
-
-fn after_withdrawal(promise: Promise, person: Str) -> Promise? {
-  at = promise.swap.people.find(person) else return promise
-  if promise.swap.kind is :circle or at < 2 { return none }
-  Promise { swap: Swap { kind: :chain, people: promise.swap.people[..at] }, is_cut: true }
 }
 
 test "as people confirm and withdraw, each plan is the best that's left" (seed: u32) {
