@@ -74,6 +74,7 @@ pub fn Market.plan(self, budget: Size = default_budget) -> Plan {
   claim every swap in result.swaps { @terms.allows(swap) }
   claim are_separate(result.swaps)
   claim keeps_all(result.swaps, @ledger)
+  claim result.value == result.swaps.sum(swap => @terms.worth(swap))
 
   (swaps, quality) = propose(@terms, @ledger, budget)
   if not follows_the_rules(swaps, @terms, @ledger) { panic("the search broke a rule") }
@@ -94,7 +95,12 @@ pub fn Market.candidates(self, budget: Size = default_budget) -> List<Swap> fail
 }
 
 // Adds up the offers that a swap uses. Returns none if one of its handovers wasn't offered.
-pub fn Market.value_of(self, swap: Swap) -> Int? { @terms.value_of(swap) }
+pub fn Market.value_of(self, swap: Swap) -> Int? {
+  claim if @terms.allows(swap) { result is not none }
+  claim if result is some(total) { total == @terms.worth(swap) }
+
+  @terms.value_of(swap)
+}
 
 pub fn Market.confirmed(self) -> List<Swap> {
   claim are_separate(result)

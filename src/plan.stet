@@ -28,6 +28,8 @@ pub fn follows_the_rules(swaps: [Swap], terms: Terms, confirmed: Ledger) -> Bool
 }
 
 pub fn total_value(swaps: [Swap], terms: Terms) -> Int {
+  claim result == swaps.sum(swap => terms.worth(swap))
+
   swaps.sum(swap => terms.value_of(swap) else panic("an allowed swap uses only offers"))
 }
 

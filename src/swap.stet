@@ -15,9 +15,9 @@ pub fn Swap.chain(take people: List<Text>) -> Swap { Swap { kind: :chain, people
 
 // Lists who gives to whom.
 pub fn Swap.handovers(self) -> List<Handover> {
-  claim result.size == @giver_count()
+  claim result.size == if @kind is :circle { @people.size } else { max(@people.size - 1, 0) }
   claim every at, handover in result {
-    handover.giver == @people[at] and handover.receiver == @people[@after(at)]
+    handover.giver == @people[at] and handover.receiver == (@people.get(at + 1) else @people[0])
   }
 
   List.filled_by(@giver_count(), at => Handover {

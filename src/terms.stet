@@ -146,10 +146,28 @@ fn Terms.longest(self, kind: Kind) -> Size {
 
 // Adds up the offers that a swap uses. Returns none if one of its handovers wasn't offered.
 pub fn Terms.value_of(self, swap: Swap) -> Int? {
+  claim (result is not none)
+    == every handover in swap.handovers() { @values.has((handover.giver, handover.receiver)) }
+  claim if result is some(total) { total == @worth(swap) }
+
   var total = 0
-  for handover in swap.handovers() {
+  for done, handover in swap.handovers() {
+    invariant total == range_list(0, done).sum(at => @worth_of_gift(swap.people, at))
+
     total += try @values.get((handover.giver, handover.receiver))
   }
 
   total
+}
+
+// Everyone gives, except the last person of a chain.
+pub spec fn Terms.worth(self, swap: Swap) -> Int {
+  givers = if swap.kind is :circle { swap.people.size } else { swap.people.size - 1 }
+  range_list(0, givers).sum(at => @worth_of_gift(swap.people, at))
+}
+
+// The offer from the person at this position to the next, or from the last to the first.
+spec fn Terms.worth_of_gift(self, people: [Text], at: Int) -> Int {
+  giver = people.get(at) else return 0
+  @values.get((giver, people.get(at + 1) else people[0])) else 0
 }

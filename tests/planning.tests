@@ -50,6 +50,12 @@ test "a circle is written the same way in every plan" {
   expect market.plan().swaps == [circle("abc")]
 }
 
+test "a market values a swap by its offers, even if the swap is over its limit" {
+  market = Market.new(offers("ab2 bc3 ca4"), 2)
+  expect market.value_of(circle("abc")) == 9 and market.value_of(chain("abc")) == 5
+  expect market.value_of(circle("ab")) is none
+}
+
 fn expect_fair(plan: Plan, model: Model, promises: [Promise], gone: [Text]) {
   handovers = plan.swaps.flat_map(handovers_of)
   receivers = handovers.map(((_, receiver)) => receiver)
