@@ -13,11 +13,19 @@ pub type Budget { pub readonly left: Size }
 
 pub fn Budget.new(steps: Size) -> Budget { Budget { left: steps } }
 
-// Pays for some work before it's done.
-pub fn Budget.spend(edit self, steps: Size) fails OutOfBudget {
+// Pays for some work before it's done. It returns the amount, so that `steps_paid` can add it up.
+pub fn Budget.spend(edit self, steps: Size) -> ignorable Size fails OutOfBudget {
+  claim succeeds == (steps <= old @left)
+  claim if succeeds { result == steps and @left == old @left - steps } else { @left == old @left }
+
   if steps > @left { fail OutOfBudget {} }
   @left -= steps
+  steps
 }
+
+// What a function has paid since it was called. Payments from every budget count, so copying or
+// refilling one can't hide any.
+pub spec fn steps_paid() -> Int { Budget.spend.calls.sum(call => call.result else 0) }
 
 // Lets some work spend at most one part in `parts` of what's left.
 pub fn Budget.with_part<T>(edit self, parts: Size, work: fn(edit Budget) -> T) -> T {

@@ -1,7 +1,7 @@
 // Lists the circles and chains in a pool.
 
 import graph { Graph }
-import ./budget { Budget, OutOfBudget }
+import ./budget { Budget, OutOfBudget, steps_paid }
 import ./candidates { Candidates }
 import ./pool { Pool, Start }
 
@@ -31,6 +31,8 @@ type Lister {
 }
 
 pub fn list_candidates(pool: Pool, edit budget: Budget) -> Listing {
+  claim budget.left + steps_paid() == old budget.left
+
   var lister = Lister.new(pool), is_complete = true
   lister.list_by_length(pool, edit budget) catch OutOfBudget(_) { is_complete = false }
   Listing { candidates: take lister.found, is_complete }
@@ -59,6 +61,8 @@ fn Lister.new(pool: Pool) -> Lister {
 // Each pass retraces the paths of the one before, so the later passes cover several lengths at
 // once.
 fn Lister.list_by_length(edit self, pool: Pool, edit budget: Budget) fails OutOfBudget {
+  claim budget.left + steps_paid() == old budget.left
+
   var starts = pool.starts.filter(start => start.longest >= 2), shortest = 2
   while not starts.is_empty() {
     longest = shortest + shortest / 8
@@ -87,6 +91,8 @@ fn Lister.trace_from(
   shortest: Int,
   edit budget: Budget,
 ) -> Bool fails OutOfBudget {
+  claim budget.left + steps_paid() == old budget.left
+
   far = if start.kind is :circle { @measure_distances(start, edit budget) } else { none }
   var path: List<u32> = [start.person], may_go_on = false
   var visits: List<Visit> = [Visit { next_link: 0, value: 0 }]
@@ -145,6 +151,8 @@ fn Lister.may_join_circle(self, start: Start, person: u32) -> Bool {
 // anyone who wasn't reached could have, or none if they have no way back.
 fn Lister.measure_distances(edit self, start: Start, edit budget: Budget) -> Int?
     fails OutOfBudget {
+  claim budget.left + steps_paid() == old budget.left
+
   for person in @near { @distances[person] = none }
   @near = [start.person]
 

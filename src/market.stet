@@ -1,11 +1,13 @@
 // A market's state: its terms, what has been confirmed and who has withdrawn.
 
-import ./budget { Budget, OutOfBudget, default_budget }
+import ./budget { Budget, OutOfBudget, default_budget, steps_paid }
 import ./ledger { Booking, Ledger }
 import ./listing { list_candidates }
 import ./plan { Plan, are_separate, follows_the_rules, keeps_all, total_value }
 import ./planner { propose }
 import ./pool { Pool }
+import ./relaxation { Relaxation }
+import ./search { Search }
 import ./swap { Swap }
 import ./terms { BadOffer, Offer, Refusal, Terms, are_consistent, are_values_of }
 
@@ -75,6 +77,10 @@ pub fn Market.plan(self, budget: Size = default_budget) -> Plan {
   claim are_separate(result.swaps)
   claim keeps_all(result.swaps, @ledger)
   claim result.value == result.swaps.sum(swap => @terms.worth(swap))
+  claim steps_paid() <= budget
+
+  // `Search.advance` is proved to pay for each round.
+  claim never uses Relaxation.improve except [Search.advance]
 
   (swaps, quality) = propose(@terms, @ledger, budget)
   if not follows_the_rules(swaps, @terms, @ledger) { panic("the search broke a rule") }
@@ -85,6 +91,8 @@ pub fn Market.plan(self, budget: Size = default_budget) -> Plan {
 // person that it could start from. Their number grows exponentially with the limits, and the call
 // fails if the budget doesn't cover them all.
 pub fn Market.candidates(self, budget: Size = default_budget) -> List<Swap> fails OutOfBudget {
+  claim steps_paid() <= budget
+
   pool = Pool.new(@terms, @ledger)
   var steps = Budget.new(budget)
   listing = list_candidates(pool, edit steps)

@@ -1,6 +1,6 @@
 // Makes a plan: lists the candidates, searches among them, and says how good the result is.
 
-import ./budget { Budget, OutOfBudget }
+import ./budget { Budget, OutOfBudget, steps_paid }
 import ./groups { separate_groups }
 import ./ledger { Booking, Ledger }
 import ./listing { list_candidates }
@@ -18,6 +18,14 @@ data Attempt { has_listed_all: Bool, has_searched_all: Bool, has_added: Bool, ce
 
 // Returns the confirmed swaps along with the new ones.
 pub fn propose(terms: Terms, confirmed: Ledger, steps: Size) -> (List<Swap>, Quality) {
+  claim steps_paid() <= steps
+
+  // Only the first reading of the offers is free.
+  claim before add_swaps(_, _, _) {
+    not add_swaps called
+      or (last Budget.spend returned paid and paid == terms.values.size * steps_per_offer)
+  }
+
   var budget = Budget.new(steps), draft = copy confirmed
   first = add_swaps(terms, edit draft, edit budget)
 
@@ -45,6 +53,9 @@ fn Attempt.quality(self, confirmed_value: Int) -> Quality {
 
 // Adds the best swaps that it finds for the people whom the draft leaves free.
 fn add_swaps(terms: Terms, edit draft: Ledger, edit budget: Budget) -> Attempt {
+  claim budget.left + steps_paid() == old budget.left
+  claim before list_candidates(_, part) { part.left == old budget.left / 3 }
+
   pool = Pool.new(terms, draft)
 
   // Candidates are of little use without steps to search them, and a listing that's cut short needs
@@ -80,6 +91,8 @@ fn add_swaps(terms: Terms, edit draft: Ledger, edit budget: Budget) -> Attempt {
 
 // The searches take turns, so that a hard group can't use up the budget of the easy ones.
 fn take_turns(edit searches: [Search], edit budget: Budget) {
+  claim budget.left + steps_paid() == old budget.left
+
   var waiting = Deque<Int>()
   for at in 0..searches.size { waiting.push_back(at) }
   while waiting.pop_front() is some(at) {

@@ -1,6 +1,6 @@
 // Finds the most valuable packing by branch and bound, a branch at a time.
 
-import ./budget { Budget, OutOfBudget }
+import ./budget { Budget, OutOfBudget, steps_paid }
 import ./candidates { Candidates }
 import ./dive { Dive }
 import ./packing { Packing }
@@ -73,6 +73,15 @@ pub fn Search.best_topped_up(self) -> Packing {
 
 // Does a round of work, or nothing if the budget doesn't cover one.
 pub fn Search.advance(edit self, edit budget: Budget) fails OutOfBudget {
+  claim budget.left + steps_paid() == old budget.left
+  claim if fails { identical(self, old self) }
+
+  // A call runs one round at most, whether on a dive or on a branch, and pays for it first.
+  claim Relaxation.improve.calls.size <= 1
+  claim before Relaxation.improve(relaxation, candidates) {
+    last Budget.spend(_, steps) returned _ and steps == relaxation.steps_per_round(candidates)
+  }
+
   edit dive = @dive else return @advance_branch(edit budget)
   steps = dive.relaxation.steps_per_round(@candidates)
   budget.spend(steps)
