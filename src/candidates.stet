@@ -19,6 +19,8 @@ pub fn Candidates.add(edit self, kind: Kind, members: [u32], value: Int) {
 
 pub fn Candidates.count(self) -> Size { @entries.size }
 
+pub spec fn Candidates.member_count(self) -> Int { @people.size }
+
 pub fn Candidates.ids(self) -> List<Int> { List.filled_by(@count(), id => id) }
 
 pub fn Candidates.kind(self, id: Int) -> Kind { @entries[id].kind }
