@@ -32,6 +32,7 @@ type Lister {
 }
 
 pub fn list_candidates(pool: Pool, edit budget: Budget) -> Listing {
+  claim result.is_complete == not Budget.spend failed _
   claim budget.left + steps_paid() == old budget.left
 
   // The budget also limits the memory that the candidates take.

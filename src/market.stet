@@ -4,7 +4,7 @@ import ./budget { Budget, OutOfBudget, default_budget, steps_paid }
 import ./ledger { Booking, Ledger }
 import ./listing { list_candidates }
 import ./plan { Plan, are_separate, follows_the_rules, keeps_all, total_value }
-import ./planner { propose }
+import ./planner { propose, search_finished }
 import ./pool { Pool }
 import ./relaxation { Relaxation }
 import ./search { Search }
@@ -77,6 +77,7 @@ pub fn Market.plan(self, budget: Size = default_budget) -> Plan {
   claim are_separate(result.swaps)
   claim keeps_all(result.swaps, @ledger)
   claim result.value == result.swaps.sum(swap => @terms.worth(swap))
+  claim (result.quality is :best) == search_finished()
   claim steps_paid() <= budget
 
   // `Search.advance` is proved to pay for each round.

@@ -16,8 +16,19 @@ const steps_per_offer = 30
 // `ceiling` is the most that any plan could add to the draft that the attempt started from.
 data Attempt { has_listed_all: Bool, has_searched_all: Bool, has_added: Bool, ceiling: Int }
 
+// Whether the candidates were listed once and in full, and every group's search ran to its end.
+pub spec fn search_finished() -> Bool {
+  list_candidates.calls.size == 1
+    and take_turns.calls.size == 1
+    and (every list_candidates returned listing { listing.is_complete })
+    and every take_turns(searches, _) returned _ {
+      every search in searches { search.is_finished() }
+    }
+}
+
 // Returns the confirmed swaps along with the new ones.
 pub fn propose(terms: Terms, confirmed: Ledger, steps: Size) -> (List<Swap>, Quality) {
+  claim (result.1 is :best) == search_finished()
   claim steps_paid() <= steps
 
   // Only the first reading of the offers is free.
@@ -33,6 +44,10 @@ pub fn propose(terms: Terms, confirmed: Ledger, steps: Size) -> (List<Swap>, Qua
   // There are fewer of them each time, so the listing reaches longer circles, and the chains grow.
   var latest = first
   while latest.has_added and not latest.has_listed_all {
+    invariant (first.has_listed_all and first.has_searched_all) == search_finished()
+    invariant list_candidates called and if first.has_listed_all { latest == first }
+    invariant budget.left + steps_paid() == steps
+
     budget.spend(terms.values.size * steps_per_offer) catch OutOfBudget(_) { break }
     latest = add_swaps(terms, edit draft, edit budget)
   }
@@ -53,6 +68,7 @@ fn Attempt.quality(self, confirmed_value: Int) -> Quality {
 
 // Adds the best swaps that it finds for the people whom the draft leaves free.
 fn add_swaps(terms: Terms, edit draft: Ledger, edit budget: Budget) -> Attempt {
+  claim (result.has_listed_all and result.has_searched_all) == search_finished()
   claim budget.left + steps_paid() == old budget.left
   claim before list_candidates(_, part) { part.left == old budget.left / 3 }
 

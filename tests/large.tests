@@ -2,6 +2,7 @@
 
 import random
 import swaps { Market, Offer }
+import ./shorthand
 
 test "many separate groups are each searched by themselves" {
   // In each group of five, everyone can pair with their neighbors, and one is left over.
@@ -40,6 +41,32 @@ fn hidden_circles(circle_count: Size, decoys_each: Size) -> List<Offer> {
 test "a plan that serves all of 300 people is found, and known to be best" {
   plan = Market.new(hidden_circles(100, 30), 3).plan(budget: 100_000_000)
   expect plan.value == 300 and plan.quality is :best
+}
+
+// Its best plan takes far more steps to find than its candidates take to list.
+fn hard_group() -> List<Offer> {
+  var rng = random.new(7)
+  some_offers = everyone_suits_everyone(60).filter(_ => rng.chance(0.2))
+  some_offers.map(offer => Offer { ..offer, value: u32(rng.between(1, 100)) })
+}
+
+test "an easy group doesn't make a plan best while a hard one is unfinished" {
+  (easy, hard) = (shorthand.offers("xy yx"), hard_group())
+  market = Market.new(each(easy + hard, hard + easy), 3)
+  best = market.plan()
+  expect best.quality is :best
+
+  var budget = 10_000
+  loop {
+    plan = market.plan(budget)
+    :unfinished(ceiling) = plan.quality else {
+      expect plan.value == best.value
+      return
+    }
+
+    expect plan.value <= best.value <= ceiling
+    budget += budget / 2
+  }
 }
 
 fn everyone_suits_everyone(count: Size) -> List<Offer> {
