@@ -2,10 +2,13 @@
 
 import ./swap { Kind }
 
-type Entry { kind: Kind, value: Int, start: Size, end: Size }
+part proofs/candidates
+
+type Entry { kind: Kind, value: Int, start: Size, end: Size } where value >= 0
 
 // People are numbered from 0 up to `person_count`.
 pub type Candidates { pub readonly person_count: Size, entries: List<Entry>, people: List<u32> }
+  claim every entry in @entries { entry.start <= entry.end <= @people.size }
 
 pub fn Candidates.new(person_count: Size) -> Candidates {
   Candidates { person_count, entries: [], people: [] }

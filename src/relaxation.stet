@@ -29,6 +29,8 @@ data Person { price: F64, settled_price: F64, idle: F64 }
 pub type Relaxation { pub readonly shares: List<Share>, people: List<Person>, penalty: F64 }
 
 pub fn Relaxation.new(candidates: Candidates, typical_price: F64) -> Relaxation {
+  claim every id in 0..candidates.count() { result.has(id) }
+
   Relaxation {
     shares: List.filled_by(candidates.count(), id => Share { id, amount: 0.0 }),
     people: List.filled(candidates.person_count, Person {
@@ -40,12 +42,18 @@ pub fn Relaxation.new(candidates: Candidates, typical_price: F64) -> Relaxation 
   }
 }
 
+pub spec fn Relaxation.has(self, id: Int) -> Bool {
+  any share in @shares { share.id == id }
+}
+
 pub fn Relaxation.ids(self) -> List<Int> { @shares.map(share => share.id) }
 
 pub fn Relaxation.prices(self) -> List<F64> { @people.map(person => person.price) }
 
 // Candidates with equal shares stay in their order.
 pub fn Relaxation.ids_by_share(self) -> List<Int> {
+  claim every share in @shares { result.has(share.id) }
+
   var used = @shares.filter(share => share.amount > 0.0)
   used.sort_by(share => -share.amount)
   var ids = used.map(share => share.id)
@@ -59,6 +67,10 @@ pub fn Relaxation.ids_by_share(self) -> List<Int> {
 // Drops the other candidates. The rest keep their shares, which are a good place to start again
 // from.
 pub fn Relaxation.retain(edit self, candidates: Candidates, should_keep: fn(Int) -> Bool) {
+  claim every share in old @shares {
+    if should_keep(share.id) { @has(share.id) }
+  }
+
   var kept = List<Share>()
   for share in @shares {
     if should_keep(share.id) {
@@ -83,6 +95,9 @@ pub fn Relaxation.steps_per_round(self, candidates: Candidates) -> Size {
 }
 
 pub fn Relaxation.improve(edit self, candidates: Candidates) {
+  claim @shares.size == old @shares.size
+  claim every at, share in old @shares { @shares[at].id == share.id }
+
   // Most candidates have no share, and stay that way, so only the first sweep looks at them.
   var active = List<Int>()
   for at in 0..@shares.size {

@@ -156,9 +156,24 @@ fn fits(members: [u32], a: u32, b: u32, is_together: Bool) -> Bool {
 // Finds the first two candidates that overlap, and returns a person who is in both and a person who
 // is in just one. So each half of a split on that pair loses one of the two.
 fn contested_pair(candidates: Candidates, order: [Int]) -> (u32, u32)? {
+  claim if result is none { candidates.are_apart(order) }
+
   var holders: List<Int?> = List.filled(candidates.person_count, none)
-  for id in order {
-    for person in candidates.members(id) {
+  for at, id in order {
+    invariant candidates.are_apart(order[..at])
+    invariant every earlier in order[..at] {
+      every other in candidates.people_in(earlier) {
+        other < holders.size and holders[other] is not none
+      }
+    }
+
+    spec before = holders
+    for done, person in candidates.members(id) {
+      invariant every other, holder in before { holder is none or holders[other] is not none }
+      invariant every other in candidates.people_in(id)[..done] {
+        other < holders.size and before[other] is none and holders[other] is not none
+      }
+
       if holders[person] is some(rival) {
         return (person, in_just_one(candidates.members(id), candidates.members(rival)))
       }

@@ -1,0 +1,54 @@
+// What a packing of candidates is, and what it's worth.
+
+part of candidates
+
+// These two are `members` and `value`, with an answer for every id.
+pub spec fn Candidates.people_in(self, id: Int) -> [u32] {
+  entry = @entries.get(id) else return []
+  @people[entry.start..entry.end]
+}
+
+pub spec fn Candidates.worth_of(self, id: Int) -> Int { @entries.get(id)?.value else 0 }
+
+pub spec fn Candidates.worth(self, ids: [Int]) -> Int { ids.sum(id => @worth_of(id)) }
+
+pub spec fn Candidates.are_apart(self, ids: [Int]) -> Bool {
+  every j in 0..ids.size {
+    every i in 0..j {
+      every person in @people_in(ids[i]) { not @people_in(ids[j]).has(person) }
+    }
+  }
+}
+
+pub spec fn Candidates.is_packing(self, ids: [Int]) -> Bool {
+  has_no_repeats(ids)
+    and @are_apart(ids)
+    and every id in ids { 0 <= id < @count() and has_no_repeats(@people_in(id)) }
+}
+
+pub spec fn has_no_repeats<T: Exact>(items: [T]) -> Bool {
+  every j in 0..items.size {
+    every i in 0..j { not identical(items[i], items[j]) }
+  }
+}
+
+pub spec fn Candidates.are_multiples_of(self, unit: Int) -> Bool {
+  unit >= 1 and every id in 0..@count() { @worth_of(id) % unit == 0 }
+}
+
+pub proof fn worth_is_a_multiple(candidates: Candidates, ids: [Int], unit: Int) {
+  require candidates.are_multiples_of(unit)
+  claim candidates.worth(ids) >= 0 and candidates.worth(ids) % unit == 0
+
+  if ids.size > 0 { worth_is_a_multiple(candidates, ids[..ids.size - 1], unit) }
+}
+
+pub proof fn some_are_worth_at_most_all(candidates: Candidates, ids: [Int], all: [Int]) {
+  require has_no_repeats(ids), every id in ids { all.has(id) }
+  claim candidates.worth(ids) <= candidates.worth(all)
+  decreases ids.size
+
+  if ids.last() is some(last) and all.find(last) is some(at) {
+    some_are_worth_at_most_all(candidates, ids[..ids.size - 1], all.without(at))
+  }
+}
