@@ -4,7 +4,7 @@
 // that have nobody in common then can't be worth more than everyone together. The arithmetic is
 // exact, since it decides what the search may skip.
 
-import ./candidates { Candidates }
+import ./candidates { Candidates, has_no_repeats, packing_has_nobody_twice }
 
 part proofs/prices
 
@@ -26,7 +26,9 @@ spec fn exact_cost(amounts: [i128], people: [u32]) -> Int {
 // Raises some guesses until they cover each of the `live` candidates. Any guesses will do, but good
 // ones give a lower ceiling. Someone who is in none of those candidates costs nothing.
 pub fn Prices.covering(candidates: Candidates, live: [Int], guesses: [F64]) -> Prices {
-  claim every id in live { result.cover(candidates.members(id), candidates.value(id)) }
+  claim every id in live {
+    result.cover(candidates.people_in(id), candidates.worth_of(id))
+  }
 
   var amounts = List.filled(candidates.person_count, i128(0))
   rounded = guesses.map(guess => (guess * F64(scale)).to_int_clamped(0, Int.max_value()))
@@ -37,7 +39,7 @@ pub fn Prices.covering(candidates: Candidates, live: [Int], guesses: [F64]) -> P
   for at, id in live {
     invariant every amount in amounts { amount >= 0 }
     invariant every done in live[..at] {
-      exact_cost(amounts, candidates.members(done)) >= candidates.value(done) * scale
+      exact_cost(amounts, candidates.people_in(done)) >= candidates.worth_of(done) * scale
     }
 
     raise_to_cover(edit amounts, candidates.members(id), candidates.value(id))

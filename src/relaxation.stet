@@ -86,7 +86,8 @@ pub fn Relaxation.retain(edit self, candidates: Candidates, should_keep: fn(Int)
 // What it costs to improve the estimate once and then make use of it, which takes several more
 // passes over the candidates.
 pub fn Relaxation.steps_per_round(self, candidates: Candidates) -> Size {
-  claim result >= passes * (@people.size + @shares.sum(share => candidates.members(share.id).size))
+  claim result
+    >= passes * (@people.size + @shares.sum(share => candidates.people_in(share.id).size))
 
   (passes + sweeps) * @people.size + @shares.sum(
     share => candidates.members(share.id).size

@@ -52,3 +52,17 @@ pub proof fn some_are_worth_at_most_all(candidates: Candidates, ids: [Int], all:
     some_are_worth_at_most_all(candidates, ids[..ids.size - 1], all.without(at))
   }
 }
+
+pub proof fn packing_has_nobody_twice(candidates: Candidates, packing: [Int]) {
+  require candidates.is_packing(packing)
+
+  spec everyone = packing.flat_map(id => candidates.people_in(id))
+  claim has_no_repeats(everyone)
+  claim every person in everyone {
+    any id in packing { candidates.people_in(id).has(person) }
+  }
+
+  if packing.size > 0 {
+    packing_has_nobody_twice(candidates, packing[..packing.size - 1])
+  }
+}

@@ -3,37 +3,34 @@
 part of prices
 
 // A packing whose candidates are all covered is worth no more than the ceiling.
-pub proof fn ceiling_holds(prices: Prices, packing: [Candidate]) {
-  require is_covered_packing(prices, packing)
-  claim packing.sum(candidate => candidate.value) <= prices.ceiling()
+pub proof fn ceiling_holds(prices: Prices, candidates: Candidates, packing: [Int]) {
+  require is_covered_packing(prices, candidates, packing)
+  claim candidates.worth(packing) <= prices.ceiling()
 
-  packing_costs_at_most_all(prices.amounts, packing)
+  packing_costs_at_most_all(prices.amounts, candidates, packing)
 }
 
 // If it reaches the target, `may_reach` keeps each of its candidates.
 pub proof fn nothing_needed_is_dropped(
   prices: Prices,
-  packing: [Candidate],
-  at: Size,
+  candidates: Candidates,
+  packing: [Int],
+  at: Int,
   target: Int,
 ) {
-  require is_covered_packing(prices, packing), at < packing.size
-  require packing.sum(candidate => candidate.value) >= target
-  claim prices.leave_enough(packing[at].people, target - packing[at].value)
+  require is_covered_packing(prices, candidates, packing), 0 <= at < packing.size
+  require candidates.worth(packing) >= target
+  claim prices.leave_enough(
+    candidates.people_in(packing[at]),
+    target - candidates.worth_of(packing[at]),
+  )
 
-  packing_costs_at_most_all(prices.amounts, packing)
+  packing_costs_at_most_all(prices.amounts, candidates, packing)
 }
 
-pub data Candidate { people: List<u32>, value: Int }
-
-spec fn is_covered_packing(prices: Prices, packing: [Candidate]) -> Bool {
-  has_nobody_twice(packing.flat_map(candidate => candidate.people))
-    and every candidate in packing { prices.cover(candidate.people, candidate.value) }
-}
-
-spec fn has_nobody_twice(people: [u32]) -> Bool {
-  every j in 0..people.size {
-    every i in 0..j { people[i] != people[j] }
+pub spec fn is_covered_packing(prices: Prices, candidates: Candidates, packing: [Int]) -> Bool {
+  candidates.is_packing(packing) and every id in packing {
+    prices.cover(candidates.people_in(id), candidates.worth_of(id))
   }
 }
 
@@ -53,22 +50,22 @@ proof fn raises_add_up(before: [i128], after: [i128], people: [u32], raise: Int)
   }
 }
 
-proof fn packing_costs_at_most_all(amounts: [i128], packing: [Candidate]) {
-  require has_nobody_twice(packing.flat_map(candidate => candidate.people)),
-    every amount in amounts { amount >= 0 }
-  claim packing.sum(candidate => exact_cost(amounts, candidate.people)) <= amounts.sum()
+proof fn packing_costs_at_most_all(amounts: [i128], candidates: Candidates, packing: [Int]) {
+  require candidates.is_packing(packing), every amount in amounts { amount >= 0 }
+  claim packing.sum(id => exact_cost(amounts, candidates.people_in(id))) <= amounts.sum()
 
-  costs_add_up(amounts, packing)
-  some_cost_at_most_all(amounts, packing.flat_map(candidate => candidate.people))
+  packing_has_nobody_twice(candidates, packing)
+  costs_add_up(amounts, candidates, packing)
+  some_cost_at_most_all(amounts, packing.flat_map(id => candidates.people_in(id)))
 }
 
-proof fn costs_add_up(amounts: [i128], packing: [Candidate]) {
-  claim packing.sum(candidate => exact_cost(amounts, candidate.people))
-    == exact_cost(amounts, packing.flat_map(candidate => candidate.people))
+proof fn costs_add_up(amounts: [i128], candidates: Candidates, packing: [Int]) {
+  claim packing.sum(id => exact_cost(amounts, candidates.people_in(id)))
+    == exact_cost(amounts, packing.flat_map(id => candidates.people_in(id)))
 }
 
 proof fn some_cost_at_most_all(amounts: [i128], people: [u32]) {
-  require has_nobody_twice(people), every amount in amounts { amount >= 0 }
+  require has_no_repeats(people), every amount in amounts { amount >= 0 }
   claim exact_cost(amounts, people) <= amounts.sum()
   decreases people.size
 
