@@ -24,7 +24,11 @@ pub fn Candidates.count(self) -> Size { @entries.size }
 
 pub spec fn Candidates.member_count(self) -> Int { @people.size }
 
-pub fn Candidates.ids(self) -> List<Int> { List.filled_by(@count(), id => id) }
+pub fn Candidates.ids(self) -> List<Int> {
+  claim result.size == @count() and every id in 0..@count() { result[id] == id }
+
+  List.filled_by(@count(), id => id)
+}
 
 pub fn Candidates.kind(self, id: Int) -> Kind { @entries[id].kind }
 

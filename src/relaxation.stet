@@ -67,13 +67,19 @@ pub fn Relaxation.ids_by_share(self) -> List<Int> {
 // Drops the other candidates. The rest keep their shares, which are a good place to start again
 // from.
 pub fn Relaxation.retain(edit self, candidates: Candidates, should_keep: fn(Int) -> Bool) {
-  claim every share in old @shares {
-    if should_keep(share.id) { @has(share.id) }
+  @retain_marked(candidates, @shares.map(share => should_keep(share.id)))
+}
+
+// This takes the answers and not the closure, since a claim can't call one that might panic.
+fn Relaxation.retain_marked(edit self, candidates: Candidates, is_kept: [Bool]) {
+  require is_kept.size == @shares.size
+  claim every at, share in old @shares {
+    if is_kept[at] { @has(share.id) }
   }
 
   var kept = List<Share>()
-  for share in @shares {
-    if should_keep(share.id) {
+  for at, share in @shares {
+    if is_kept[at] {
       kept.push(share)
     } else {
       for person in candidates.members(share.id) { @people[person].idle += share.amount }

@@ -26,6 +26,16 @@ pub spec fn Candidates.is_packing(self, ids: [Int]) -> Bool {
     and every id in ids { 0 <= id < @count() and has_no_repeats(@people_in(id)) }
 }
 
+// Any list of ids. It's a record so that claims can range over lists of every size.
+pub spec data Rival { ids: List<Int> }
+
+// No packing of these candidates is worth more than `ceiling`.
+pub spec fn Candidates.have_ceiling(self, ceiling: Int) -> Bool {
+  every rival: Rival {
+    if @is_packing(rival.ids) { @worth(rival.ids) <= ceiling }
+  }
+}
+
 pub spec fn has_no_repeats<T: Exact>(items: [T]) -> Bool {
   every j in 0..items.size {
     every i in 0..j { not identical(items[i], items[j]) }

@@ -15,15 +15,13 @@ pub proof fn nothing_needed_is_dropped(
   prices: Prices,
   candidates: Candidates,
   packing: [Int],
-  at: Int,
   target: Int,
 ) {
-  require is_covered_packing(prices, candidates, packing), 0 <= at < packing.size
+  require is_covered_packing(prices, candidates, packing)
   require candidates.worth(packing) >= target
-  claim prices.leave_enough(
-    candidates.people_in(packing[at]),
-    target - candidates.worth_of(packing[at]),
-  )
+  claim every id in packing {
+    prices.leave_enough(candidates.people_in(id), target - candidates.worth_of(id))
+  }
 
   packing_costs_at_most_all(prices.amounts, candidates, packing)
 }
