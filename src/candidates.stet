@@ -15,6 +15,12 @@ pub fn Candidates.new(person_count: Size) -> Candidates {
 }
 
 pub fn Candidates.add(edit self, kind: Kind, members: [u32], value: Int) {
+  claim @count() == (old self).count() + 1
+  claim @people_in(@count() - 1) == members and @worth_of(@count() - 1) == value
+  claim every id in 0..(old self).count() {
+    @people_in(id) == (old self).people_in(id) and @worth_of(id) == (old self).worth_of(id)
+  }
+
   start = @people.size
   @people.extend(members)
   @entries.push(Entry { kind, value, start, end: @people.size })
@@ -42,14 +48,35 @@ pub fn Candidates.total_size(self, ids: [Int]) -> Size { ids.sum(id => @members(
 // Where several candidates have the same people, keeps only the most valuable. The result is in
 // order of value, highest first.
 pub fn Candidates.best_arrangements(self) -> Candidates {
+  claim every ceiling: Int {
+    if result.have_ceiling(ceiling) { @have_ceiling(ceiling) }
+  } by {
+    stand_ins_share_a_ceiling(self, result, ceiling)
+  }
+
   var best = Map<List<u32>, Int>()
   for id in 0..@count() {
+    invariant every people, kept in best { is_permutation(people, @people_in(kept)) }
+    invariant every done in 0..id {
+      any people, kept in best {
+        is_permutation(people, @people_in(done)) and @worth_of(kept) >= @worth_of(done)
+      }
+    }
+
     edit kept = best.get_or_insert(@members(id).sorted(), id)
     if @value(id) > @value(kept) { kept = id }
   }
 
   var ids = best.values(), arranged = Candidates.new(@person_count)
   ids.sort_by_int(id => -@value(id))
-  for id in ids { arranged.add(@kind(id), @members(id), @value(id)) }
+  for at, id in ids {
+    invariant arranged.count() == at and every done in 0..at {
+      arranged.people_in(done) == @people_in(ids[done])
+        and arranged.worth_of(done) == @worth_of(ids[done])
+    }
+
+    arranged.add(@kind(id), @members(id), @value(id))
+  }
+
   arranged
 }

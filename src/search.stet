@@ -48,6 +48,9 @@ pub type Search {
 // Starts from a greedy packing, so that there's an answer even if the search gets no further.
 pub fn Search.new(listed: Candidates) -> Search {
   claim result.has_lost_nothing()
+  claim every ceiling: Int {
+    if result.candidates.have_ceiling(ceiling) { listed.have_ceiling(ceiling) }
+  }
 
   candidates = listed.best_arrangements()
   ids = candidates.ids()

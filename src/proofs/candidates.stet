@@ -21,9 +21,9 @@ pub spec fn Candidates.are_apart(self, ids: [Int]) -> Bool {
 }
 
 pub spec fn Candidates.is_packing(self, ids: [Int]) -> Bool {
-  has_no_repeats(ids)
-    and @are_apart(ids)
-    and every id in ids { 0 <= id < @count() and has_no_repeats(@people_in(id)) }
+  has_no_repeats(ids) and @are_apart(ids) and every id in ids {
+    0 <= id < @count() and @people_in(id).size > 0 and has_no_repeats(@people_in(id))
+  }
 }
 
 // Any list of ids. It's a record so that claims can range over lists of every size.
@@ -75,4 +75,52 @@ pub proof fn packing_has_nobody_twice(candidates: Candidates, packing: [Int]) {
   if packing.size > 0 {
     packing_has_nobody_twice(candidates, packing[..packing.size - 1])
   }
+}
+
+// Whether one of these candidates has the same people as a listed one, and is worth as much.
+spec fn Candidates.stands_in(self, own: Int, listed: Candidates, id: Int) -> Bool {
+  is_permutation(@people_in(own), listed.people_in(id)) and @worth_of(own) >= listed.worth_of(id)
+}
+
+spec fn Candidates.stand_in_for(self, listed: Candidates, id: Int) -> Int {
+  claim if any own in 0..@count() { @stands_in(own, listed, id) } {
+    0 <= result < @count() and @stands_in(result, listed, id)
+  }
+
+  for own in 0..@count() {
+    if @stands_in(own, listed, id) { return own }
+  }
+
+  0
+}
+
+proof fn stand_ins_share_a_ceiling(listed: Candidates, kept: Candidates, ceiling: Int) {
+  require kept.have_ceiling(ceiling)
+  require every id in 0..listed.count() {
+    any own in 0..kept.count() { kept.stands_in(own, listed, id) }
+  }
+
+  claim listed.have_ceiling(ceiling)
+
+  prove every rival: Rival {
+    if listed.is_packing(rival.ids) { listed.worth(rival.ids) <= ceiling }
+  } by {
+    stand_ins = Rival { ids: rival.ids.map(id => kept.stand_in_for(listed, id)) }
+    stand_ins_are_a_packing(listed, rival, kept, stand_ins)
+  }
+}
+
+proof fn stand_ins_are_a_packing(
+  listed: Candidates,
+  rival: Rival,
+  kept: Candidates,
+  stand_ins: Rival,
+) {
+  require listed.is_packing(rival.ids), stand_ins.ids.size == rival.ids.size
+  require every at, own in stand_ins.ids {
+    0 <= own < kept.count() and kept.stands_in(own, listed, rival.ids[at])
+  }
+
+  claim kept.is_packing(stand_ins.ids)
+  claim kept.worth(stand_ins.ids) >= listed.worth(rival.ids)
 }
