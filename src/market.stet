@@ -3,8 +3,8 @@
 import ./budget { Budget, OutOfBudget, default_budget, steps_paid }
 import ./ledger { Booking, Ledger }
 import ./listing { list_candidates }
-import ./plan { Plan, are_separate, follows_the_rules, keeps_all, total_value }
-import ./planner { propose, search_finished }
+import ./plan { Plan, are_separate, follows_the_rules, keeps_all }
+import ./planner { propose, quality_is_true, search_finished }
 import ./pool { Pool }
 import ./relaxation { Relaxation }
 import ./search { Search }
@@ -78,14 +78,15 @@ pub fn Market.plan(self, budget: Size = default_budget) -> Plan {
   claim keeps_all(result.swaps, @ledger)
   claim result.value == result.swaps.sum(swap => @terms.worth(swap))
   claim (result.quality is :best) == search_finished()
+  claim quality_is_true(result, @terms, @confirmed())
   claim steps_paid() <= budget
 
   // `Search.advance` is proved to pay for each round.
   claim never uses Relaxation.improve except [Search.advance]
 
-  (swaps, quality) = propose(@terms, @ledger, budget)
-  if not follows_the_rules(swaps, @terms, @ledger) { panic("the search broke a rule") }
-  Plan { value: total_value(swaps, @terms), swaps, quality }
+  plan = propose(@terms, @ledger, budget)
+  if not follows_the_rules(plan.swaps, @terms, @ledger) { panic("the search broke a rule") }
+  plan
 }
 
 // Lists every new swap that could be confirmed now. A circle is listed once, and not once for each

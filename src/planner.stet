@@ -1,10 +1,10 @@
 // Makes a plan: lists the candidates, searches among them, and says how good the result is.
 
 import ./budget { Budget, OutOfBudget, steps_paid }
-import ./groups { separate_groups }
+import ./groups { ceilings_add_up, separate_groups }
 import ./ledger { Booking, Ledger }
 import ./listing { list_candidates }
-import ./plan { Quality, total_value }
+import ./plan { Plan, Quality, total_value }
 import ./pool { Pool }
 import ./search { Search }
 import ./swap { Swap }
@@ -26,9 +26,21 @@ pub spec fn search_finished() -> Bool {
     }
 }
 
-// Returns the confirmed swaps along with the new ones.
-pub fn propose(terms: Terms, confirmed: Ledger, steps: Size) -> (List<Swap>, Quality) {
-  claim (result.1 is :best) == search_finished()
+// Whether no choice among the candidates, along with the confirmed swaps, is worth more than the
+// plan's quality says. This covers only a listing that's complete.
+pub spec fn quality_is_true(plan: Plan, terms: Terms, confirmed: [Swap]) -> Bool {
+  most = if plan.quality is :unfinished(ceiling) { ceiling } else { plan.value }
+  most_added = most - confirmed.sum(swap => terms.worth(swap))
+  (any list_candidates returned listing { not listing.is_complete })
+    or (list_candidates called
+      and every list_candidates returned listing { listing.candidates.have_ceiling(most_added) })
+}
+
+// The plan has the confirmed swaps along with the new ones.
+pub fn propose(terms: Terms, confirmed: Ledger, steps: Size) -> Plan {
+  claim (result.quality is :best) == search_finished()
+  claim quality_is_true(result, terms, confirmed.swaps())
+  claim result.value == result.swaps.sum(swap => terms.worth(swap))
   claim steps_paid() <= steps
 
   // Only the first reading of the offers is free.
@@ -46,6 +58,12 @@ pub fn propose(terms: Terms, confirmed: Ledger, steps: Size) -> (List<Swap>, Qua
   while latest.has_added and not latest.has_listed_all {
     invariant (first.has_listed_all and first.has_searched_all) == search_finished()
     invariant list_candidates called and if first.has_listed_all { latest == first }
+    invariant if first.has_listed_all {
+      every list_candidates returned listing { listing.candidates.have_ceiling(first.ceiling) }
+    } else {
+      any list_candidates returned listing { not listing.is_complete }
+    }
+
     invariant budget.left + steps_paid() == steps
 
     budget.spend(terms.values.size * steps_per_offer) catch OutOfBudget(_) { break }
@@ -53,7 +71,17 @@ pub fn propose(terms: Terms, confirmed: Ledger, steps: Size) -> (List<Swap>, Qua
   }
 
   // Only the first attempt had every choice open to it.
-  (draft.swaps(), first.quality(total_value(confirmed.swaps(), terms)))
+  confirmed_value = total_value(confirmed.swaps(), terms)
+  quality = first.quality(confirmed_value)
+
+  // The ceiling is proved, but turning the search's answer back into swaps isn't.
+  swaps = draft.swaps()
+  value = total_value(swaps, terms)
+  if quality is :best and value != confirmed_value + first.ceiling {
+    panic("a best plan isn't worth what its search found")
+  }
+
+  Plan { swaps, value, quality }
 }
 
 fn Attempt.quality(self, confirmed_value: Int) -> Quality {
@@ -69,6 +97,12 @@ fn Attempt.quality(self, confirmed_value: Int) -> Quality {
 // Adds the best swaps that it finds for the people whom the draft leaves free.
 fn add_swaps(terms: Terms, edit draft: Ledger, edit budget: Budget) -> Attempt {
   claim (result.has_listed_all and result.has_searched_all) == search_finished()
+  claim if result.has_listed_all {
+    every list_candidates returned listing { listing.candidates.have_ceiling(result.ceiling) }
+  } else {
+    any list_candidates returned listing { not listing.is_complete }
+  }
+
   claim budget.left + steps_paid() == old budget.left
   claim before list_candidates(_, part) { part.left == old budget.left / 3 }
 
@@ -83,6 +117,8 @@ fn add_swaps(terms: Terms, edit draft: Ledger, edit budget: Budget) -> Attempt {
     if listing.is_complete { 1 } else { 2 },
     (edit part) => take_turns(edit searches, edit part),
   )
+
+  proof ceilings_add_up(groups, searches.map(search => search.ceiling()), listing.candidates)
 
   for at, search in searches {
     for id in search.best_topped_up().chosen {
@@ -108,6 +144,10 @@ fn add_swaps(terms: Terms, edit draft: Ledger, edit budget: Budget) -> Attempt {
 // The searches take turns, so that a hard group can't use up the budget of the easy ones.
 fn take_turns(edit searches: [Search], edit budget: Budget) {
   claim budget.left + steps_paid() == old budget.left
+  claim every at, before in old searches {
+    identical(searches[at].candidates, before.candidates)
+      and if before.has_lost_nothing() { searches[at].has_lost_nothing() }
+  }
 
   var waiting = Deque<Int>()
   for at in 0..searches.size { waiting.push_back(at) }
