@@ -62,3 +62,20 @@ test "wherever the search stops, no candidate is left out whose people are all f
     expect search.candidates.members(id).any(person => taken.has(person))
   }
 }
+
+test "neither a branch nor a dive advances for free" {
+  var rng = random.new(1), dive_rounds = 0
+  for _ in 0..5 {
+    var search = Search.new(random_candidates(edit rng, 20, 80))
+    while not search.is_finished() {
+      if search.dive is not none { dive_rounds += 1 }
+
+      var empty = Budget.new(0), ample = Budget.new(1_000_000)
+      expect search.advance(edit empty) fails OutOfBudget {}
+      search.advance(edit ample)
+      expect ample.left < 1_000_000
+    }
+  }
+
+  expect dive_rounds > 0
+}

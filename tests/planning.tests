@@ -68,16 +68,19 @@ fn expect_fair(plan: Plan, model: Model, promises: [Promise], gone: [Text]) {
   expect plan.value == plan.swaps.sum(swap => model.worth(swap))
 }
 
-test "under any budget, a plan is fair and its quality is true" (seed: u32) {
-  var rng = random.new(seed)
-  model = random_model(edit rng, 7, 0.45)
-  best = model.best_value([], []) else panic("doing nothing is a plan")
-  market = Market.new(model.offers, model.longest_circle, model.donors, model.longest_chain)
-
+// Plans with more and more steps, until a plan is called best.
+fn expect_true_under_any_budget(
+  market: Market,
+  model: Model,
+  promises: [Promise],
+  gone: [Text],
+  edit rng: random.Rng,
+) {
+  best = model.best_value(promises, gone) else panic("adding nothing is a plan")
   var budget = 0
   loop {
     plan = market.plan(budget)
-    expect_fair(plan, model, [], [])
+    expect_fair(plan, model, promises, gone)
     :unfinished(ceiling) = plan.quality else {
       expect plan.value == best
       return
@@ -88,6 +91,13 @@ test "under any budget, a plan is fair and its quality is true" (seed: u32) {
   }
 }
 
+test "under any budget, a plan is fair and its quality is true" (seed: u32) {
+  var rng = random.new(seed)
+  model = random_model(edit rng, 7, 0.45)
+  market = Market.new(model.offers, model.longest_circle, model.donors, model.longest_chain)
+  expect_true_under_any_budget(market, model, [], [], edit rng)
+}
+
 test "as people confirm and withdraw, each plan is the best that's left" (seed: u32) {
   var rng = random.new(seed), promises = List<Promise>(), gone = List<Text>()
   model = random_model(edit rng, 8, 0.35)
@@ -96,6 +106,7 @@ test "as people confirm and withdraw, each plan is the best that's left" (seed: 
     plan = market.plan()
     expect_fair(plan, model, promises, gone)
     expect plan.quality is :best and plan.value == model.best_value(promises, gone)
+    expect_true_under_any_budget(market, model, promises, gone, edit rng)
 
     swap = rng.choice(plan.swaps + market.candidates().first_items(1)) else return
     if rng.chance(0.7) {
