@@ -17,6 +17,13 @@ test "a swap can be confirmed twice, but an overlapping one is refused" {
   expect market.confirmed_for("b") == circle("ab") and market.confirmed_for("c") is none
 }
 
+test "a confirmed circle stays as it was written, and another spelling is an overlap" {
+  var market = sample()
+  market.confirm(circle("bca"))
+  expect market.confirm(circle("abc")) fails :takes_part_twice("a")
+  expect market.confirmed() == [circle("bca")] and market.plan().swaps.has(circle("bca"))
+}
+
 test "a confirmed chain can't be lengthened or shortened" {
   var market = sample()
   market.confirm(chain("dab"))

@@ -50,6 +50,17 @@ test "a circle is written the same way in every plan" {
   expect market.plan().swaps == [circle("abc")]
 }
 
+test "names that differ in case are two people, and a circle starts at the first in byte order" {
+  market = Market.new(offers("ab bB Ba"), 3)
+  expect market.plan().swaps == [circle("Bab")] and market.candidates() == [circle("Bab")]
+}
+
+test "a plan that reaches its ceiling is unfinished if some candidates weren't listed" {
+  // The budget covers the circle, but not both chains.
+  expect Market.new(offers("ab ba"), 2, ["a", "b"]).plan(budget: 1500)
+    == Plan { swaps: [circle("ab")], value: 2, quality: :unfinished(2) }
+}
+
 test "a market values a swap by its offers, even if the swap is over its limit" {
   market = Market.new(offers("ab2 bc3 ca4"), 2)
   expect market.value_of(circle("abc")) == 9 and market.value_of(chain("abc")) == 5
