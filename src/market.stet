@@ -72,7 +72,7 @@ pub fn Market.new(
 // Searches for the most valuable plan that keeps the confirmed swaps. If the budget runs out, it
 // returns the best that it found, and the plan's `quality` says so. Call it again after a
 // withdrawal.
-pub fn Market.plan(self, budget: Size = default_budget) -> Plan {
+pub fn Market.plan(self, budget: Size = default_budget) -> Plan uses nothing {
   claim every swap in result.swaps { @terms.allows(swap) }
   claim are_separate(result.swaps)
   claim keeps_all(result.swaps, @ledger)
@@ -93,6 +93,7 @@ pub fn Market.plan(self, budget: Size = default_budget) -> Plan {
 // person that it could start from. Their number grows exponentially with the limits, and the call
 // fails if the budget doesn't cover them all.
 pub fn Market.candidates(self, budget: Size = default_budget) -> List<Swap> fails OutOfBudget {
+  claim fails == Budget.spend failed _
   claim steps_paid() <= budget
 
   pool = Pool.new(@terms, @ledger)
