@@ -27,7 +27,6 @@ pub fn separate_groups(candidates: Candidates) -> List<Group> {
 
   var groups = people.map(own => Group { people: own, candidates: Candidates.new(own.size) })
   for id in 0..candidates.count() {
-    invariant every at, group in groups { group.people == people[at] }
     invariant every done in 0..id {
       any group in groups { group.has(candidates, done) }
     }
@@ -35,8 +34,6 @@ pub fn separate_groups(candidates: Candidates) -> List<Group> {
     members = candidates.members(id)
     renumbered = members.map(person => new_numbers[person])
     groups[labels[members[0]]].candidates.add(candidates.kind(id), renumbered, candidates.value(id))
-    spec group = groups[labels[members[0]]]
-    prove group.has_as(group.candidates.count() - 1, candidates, id)
   }
 
   groups.retain(group => group.candidates.count() > 0)

@@ -53,12 +53,10 @@ fn positions_by_person(swaps: [Swap]) -> Map<Text, Int>? {
 
   var positions = Map<Text, Int>()
   for at, swap in swaps {
-    for done, person in swap.people {
+    for person in swap.people {
       invariant every i in 0..at {
         every other in swaps[i].people { positions.get(other) == i }
       }
-
-      invariant every other in swap.people[..done] { positions.get(other) == at }
 
       if positions.has(person) { return none }
       positions[person] = at

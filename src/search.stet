@@ -264,7 +264,6 @@ fn contested_pair(candidates: Candidates, order: [Int]) -> (u32, u32)? {
 
   var holders: List<Int?> = List.filled(candidates.person_count, none)
   for at, id in order {
-    invariant candidates.are_apart(order[..at])
     invariant every earlier in order[..at] {
       every other in candidates.people_in(earlier) {
         other < holders.size and holders[other] is not none
@@ -273,7 +272,6 @@ fn contested_pair(candidates: Candidates, order: [Int]) -> (u32, u32)? {
 
     spec before = holders
     for done, person in candidates.members(id) {
-      invariant every other, holder in before { holder is none or holders[other] is not none }
       invariant every other in candidates.people_in(id)[..done] {
         other < holders.size and before[other] is none and holders[other] is not none
       }

@@ -32,7 +32,6 @@ proof fn better_by_a_unit(search: Search, rival: Rival) {
   claim search.candidates.worth(rival.ids) >= search.best.value + search.unit
 
   worth_is_a_multiple(search.candidates, rival.ids, search.unit)
-  worth_is_a_multiple(search.candidates, search.best.chosen, search.unit)
 }
 
 proof fn first_branch_bounds_all(search: Search, rival: Rival) {
@@ -40,6 +39,7 @@ proof fn first_branch_bounds_all(search: Search, rival: Rival) {
   claim search.open.items().first() is some(first)
     and search.candidates.worth(rival.ids) <= first.ceiling - first.ceiling % search.unit
 
+  // The heap keeps the highest ceiling first.
   heap_root_is_minimum(search.open.items(), is_more_promising)
   worth_is_a_multiple(search.candidates, rival.ids, search.unit)
 }
