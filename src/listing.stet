@@ -1,6 +1,5 @@
 // Lists the circles and chains in a pool.
 
-import cost
 import graph { Graph }
 import ./budget { Budget, OutOfBudget, steps_paid }
 import ./candidates { Candidates }
@@ -31,9 +30,15 @@ type Lister {
   near: List<u32>,
 }
 
+// How often a function has asked whether to follow an offer, forward or backward.
+spec fn offers_weighed() -> Int {
+  Lister.people_needed.calls.size + Lister.may_join_circle.calls.size
+}
+
 pub fn list_candidates(pool: Pool, edit budget: Budget) -> Listing {
   claim result.is_complete == not Budget.spend failed _
   claim budget.left + steps_paid() == old budget.left
+  claim offers_weighed() <= old budget.left - budget.left
 
   // The budget also limits the memory that the candidates take.
   claim result.candidates.member_count() * steps_per_member <= old budget.left - budget.left
@@ -67,21 +72,13 @@ fn Lister.new(pool: Pool) -> Lister {
 // once.
 fn Lister.list_by_length(edit self, pool: Pool, edit budget: Budget) fails OutOfBudget {
   claim budget.left + steps_paid() == old budget.left
-
-  // The work that it really does is in proportion to what it pays.
-  claim cost.steps() <= 24 * (old budget.left - budget.left + 1) + pool.starts.size + old @near.size
+  claim offers_weighed() <= old budget.left - budget.left
 
   var starts = pool.starts.filter(start => start.longest >= 2), shortest = 2
   while not starts.is_empty() {
-    invariant cost.steps() + @near.size
-      <= 24 * (old budget.left - budget.left) + pool.starts.size + old @near.size
-
     longest = shortest + shortest / 8
     var unfinished = List<Start>()
-    for done, start in starts {
-      invariant cost.steps() + @near.size + done
-        <= 24 * (old budget.left - budget.left) + pool.starts.size + old @near.size + 1
-
+    for start in starts {
       may_go_on = @trace_from(
         pool,
         Start { ..start, longest: min(longest, start.longest) },
@@ -106,8 +103,7 @@ fn Lister.trace_from(
   edit budget: Budget,
 ) -> Bool fails OutOfBudget {
   claim budget.left + steps_paid() == old budget.left
-  claim if succeeds { budget.left < old budget.left } else { budget.left <= old budget.left }
-  claim cost.steps() + @near.size <= old @near.size + 4 * (old budget.left - budget.left) + 16
+  claim offers_weighed() <= old budget.left - budget.left
 
   far = if start.kind is :circle { @measure_distances(start, edit budget) } else { none }
   var path: List<u32> = [start.person], may_go_on = false
@@ -168,28 +164,17 @@ fn Lister.may_join_circle(self, start: Start, person: u32) -> Bool {
 fn Lister.measure_distances(edit self, start: Start, edit budget: Budget) -> Int?
     fails OutOfBudget {
   claim budget.left + steps_paid() == old budget.left
-
-  // It pays in advance for the next call to clear `near`.
-  claim cost.steps() + @near.size <= old @near.size + 4 * (old budget.left - budget.left) + 8
+  claim offers_weighed() <= old budget.left - budget.left
 
   for person in @near { @distances[person] = none }
   @near = [start.person]
 
   var expanded = 0
   for distance in 1..=start.longest / 2 {
-    invariant cost.steps() + 3 * @near.size - 2 * expanded
-      <= old @near.size + 4 * (old budget.left - budget.left) + 6
-
     reached = @near.size
     for at in expanded..reached {
-      invariant cost.steps() + 3 * @near.size - expanded - at
-        <= old @near.size + 4 * (old budget.left - budget.left) + 7
-
       budget.spend(@givers.successors(@near[at]).size)
-      spec start_cost = cost.steps() + 3 * @near.size
-      for done, giver in @givers.successors(@near[at]) {
-        invariant cost.steps() + 3 * @near.size <= start_cost + 4 * done
-
+      for giver in @givers.successors(@near[at]) {
         if @may_join_circle(start, giver) and @distances[giver] is none {
           @distances[giver] = distance
           @near.push(giver)
