@@ -41,7 +41,7 @@ pub fn list_candidates(pool: Pool, edit budget: Budget) -> Listing {
   claim offers_weighed() <= old budget.left - budget.left
 
   // The budget also limits the memory that the candidates take.
-  claim result.candidates.member_count() * steps_per_member <= old budget.left - budget.left
+  claim 100 * result.candidates.member_count() <= old budget.left - budget.left
 
   var lister = Lister.new(pool), is_complete = true
   lister.list_by_length(pool, edit budget) catch OutOfBudget(_) { is_complete = false }

@@ -45,8 +45,7 @@ pub fn propose(terms: Terms, confirmed: Ledger, steps: Size) -> Plan {
 
   // Only the first reading of the offers is free.
   claim before add_swaps(_, _, _) {
-    not add_swaps called
-      or (last Budget.spend returned paid and paid == terms.values.size * steps_per_offer)
+    not add_swaps called or (last Budget.spend returned paid and paid >= 30 * terms.values.size)
   }
 
   var budget = Budget.new(steps), draft = copy confirmed

@@ -92,8 +92,8 @@ fn Relaxation.retain_marked(edit self, candidates: Candidates, is_kept: [Bool]) 
 // What it costs to improve the estimate once and then make use of it, which takes several more
 // passes over the candidates.
 pub fn Relaxation.steps_per_round(self, candidates: Candidates) -> Size {
-  claim result
-    >= passes * (@people.size + @shares.sum(share => candidates.people_in(share.id).size))
+  // The 8 is written out, so that a change to the constants can't make rounds cheap unnoticed.
+  claim result >= 8 * (@people.size + @shares.sum(share => candidates.people_in(share.id).size))
 
   (passes + sweeps) * @people.size + @shares.sum(
     share => candidates.members(share.id).size
