@@ -20,6 +20,8 @@
 4. Once my swap is confirmed, it stays as it is unless one of its own people withdraws.
 5. Once I've withdrawn, I'm in no plan.
 6. A plan is called best only if the search finished, and then no permitted plan is worth more.
+7. A call never spends more steps than its budget.
+8. If I'm a donor or in an offer, I can always withdraw.
 
 ## Other rules
 - Names are compared byte for byte, so "Ann" and "ann" are two people.

@@ -65,23 +65,49 @@ It's meant for short swaps, as the last row shows. When there are too many candi
 plans with the shortest ones, and then tries again on the people who are left over.
 
 ## What's proved, checked and tested
+The proofs are about calls that return or fail. None says that a call ends, or that it doesn't panic.
+
 **Checked on every call to `plan`,** which panics rather than return a plan that breaks a rule. The
-check is proved to let through only plans in which:
+checks are proved to let through only plans in which:
 - everyone but a donor gives only if they also receive
 - nobody takes part twice, and nobody who has withdrawn takes part
 - every handover was offered, and no circle or chain is over its limit
-- every confirmed swap is there unchanged, except that a chain that a withdrawal cut may be longer.
+- every confirmed swap is there unchanged, except that a chain that a withdrawal cut may be longer
+- the value reaches the search's ceiling, if the plan is called best.
 
-**Proved:**
-- `confirm` accepts a swap exactly when it follows those rules and breaks no confirmed swap. A refusal
-  changes nothing.
-- A withdrawal leaves alone every confirmed swap that the person wasn't in, and the handovers before
-  them in their own chain. What's still confirmed follows the rules.
-- The arithmetic by which the search bounds a set of candidates never understates what they could be
-  worth together.
+**Proved of a market:**
+- `Market.new` refuses offers exactly when one is to its own giver or has two values.
+- `confirm` accepts a swap exactly when it follows the first three rules above and breaks no confirmed
+  swap. Everyone outside the swap is left as they were, and a refusal changes nothing.
+- Every donor, and everyone who is in an offer, can always withdraw. Nobody else can, and no call
+  undoes a withdrawal.
+- A withdrawal releases the person's whole circle. In a chain it keeps the handovers before them, and
+  releases the people after them and a donor who is left alone. A longer chain can then be confirmed.
+  Nobody else's swap changes.
+- `confirmed()` lists each confirmed swap once, and they all follow the rules.
 
-**Only tested,** mostly against exhaustive search on small random markets:
-- The candidates are all the permitted swaps, each listed once.
-- The search's plans pass the check, and `value` is their total.
-- A plan is called best only when the search finished, and then no plan is worth more. Nor is any worth
-  more than an unfinished plan's ceiling.
+**Proved of a plan:**
+- Its `value` is the sum of the offers that it uses.
+- It's called best exactly when the budget covered the whole listing, and the search of every separate
+  group of people finished.
+- If the budget covered the listing, the search's ceiling is true: no set of separate candidates from
+  that list, added to the confirmed swaps, is worth more. So none beats a best plan, or an unfinished
+  plan's ceiling. The proof starts from the list, and that the list is right is only tested.
+
+**Proved of the budget:**
+- `plan` and `candidates` never pay more steps than they were given, and `candidates` fails exactly when
+  it can't pay.
+- The listing pays for each offer that it considers following, and 100 steps for each person in each
+  candidate that it keeps.
+- Each round of the search, dives included, first pays at least 8 steps for each person in each of its
+  candidates. Each further attempt first pays 30 steps for each offer.
+
+**Only tested,** mostly against exhaustive search on small random markets, before and after
+confirmations and withdrawals:
+- The candidates are all the permitted swaps, each listed once and with its true value. "No permitted
+  plan beats a best one" rests on this.
+- The ceiling is true when the budget didn't cover the listing.
+- The search's plans pass the checks.
+- A refusal gives the right reason.
+
+How much time and memory a step takes is only measured.
