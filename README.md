@@ -62,7 +62,8 @@ These are from bench/main.stet, with the default budget and random values from 1
 | 1,000 | 4 | 50 | 43% below its ceiling | 1 s |
 
 It's meant for short swaps, as the last row shows. When there are too many candidates to list, it
-plans with the shortest ones, and then tries again on the people who are left over.
+plans with the shortest ones, and then tries again on the people who are left over. If that finds
+nothing, or only a fifth of the budget is left, it gives the rest the first swaps that fit.
 
 ## What's proved, checked and tested
 The proofs are about calls that return or fail. None says that a call ends, or that it doesn't panic.
@@ -100,7 +101,7 @@ checks are proved to let through only plans in which:
 - The listing pays for each offer that it considers following, and 100 steps for each person in each
   candidate that it keeps.
 - Each round of the search, dives included, first pays at least 8 steps for each person in each of its
-  candidates. Each further attempt first pays 30 steps for each offer.
+  candidates. Each further attempt, and the filling in at the end, first pays 30 steps for each offer.
 
 **Only tested,** mostly against exhaustive search on small random markets, before and after
 confirmations and withdrawals:
@@ -108,6 +109,8 @@ confirmations and withdrawals:
   plan beats a best one" rests on this.
 - The ceiling is true when the budget didn't cover the listing.
 - The search's plans pass the checks.
+- Filling in pays for the offers that it reads, and leaves no swap among the people who are still free
+  unless the budget runs out.
 - A refusal gives the right reason.
 
 How much time and memory a step takes is only measured.

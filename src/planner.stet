@@ -1,6 +1,7 @@
 // Makes a plan: lists the candidates, searches among them, and says how good the result is.
 
 import ./budget { Budget, OutOfBudget, steps_paid }
+import ./first_fit { first_fits }
 import ./groups { ceilings_add_up, separate_groups }
 import ./ledger { Booking, Ledger }
 import ./listing { list_candidates }
@@ -12,6 +13,9 @@ import ./terms { Terms }
 
 // What it costs to read an offer into a pool again.
 const steps_per_offer = 30
+
+// Once only one step in this many is left, the rest go to filling in the plan.
+const fill_in_share = 5
 
 // `ceiling` is the most that any plan could add to the draft that the attempt started from.
 data Attempt { has_listed_all: Bool, has_searched_all: Bool, has_added: Bool, ceiling: Int }
@@ -54,7 +58,7 @@ pub fn propose(terms: Terms, confirmed: Ledger, steps: Size) -> Plan {
   // If there were too many candidates to list, the people who are left over may still have some.
   // There are fewer of them each time, so the listing reaches longer circles, and the chains grow.
   var latest = first
-  while latest.has_added and not latest.has_listed_all {
+  while latest.has_added and not latest.has_listed_all and budget.left > steps / fill_in_share {
     invariant (first.has_listed_all and first.has_searched_all) == search_finished()
     invariant list_candidates called and if first.has_listed_all { latest == first }
     invariant if first.has_listed_all {
@@ -67,6 +71,11 @@ pub fn propose(terms: Terms, confirmed: Ledger, steps: Size) -> Plan {
 
     budget.spend(terms.values.size * steps_per_offer) catch OutOfBudget(_) { break }
     latest = add_swaps(terms, edit draft, edit budget)
+  }
+
+  // An attempt adds little if a few people's candidates use up its listing.
+  if not latest.has_listed_all {
+    fill_in(terms, edit draft, edit budget) catch OutOfBudget(_) {}
   }
 
   // Only the first attempt had every choice open to it.
@@ -137,6 +146,20 @@ fn add_swaps(terms: Terms, edit draft: Ledger, edit budget: Budget) -> Attempt {
     } else {
       pool.ceiling()
     },
+  }
+}
+
+// Adds any swaps that fit among the people whom the draft leaves free, without comparing them.
+fn fill_in(terms: Terms, edit draft: Ledger, edit budget: Budget) fails OutOfBudget {
+  claim budget.left + steps_paid() == old budget.left
+  claim before Pool.new(_, _) {
+    last Budget.spend returned paid and paid >= 30 * terms.values.size
+  }
+
+  budget.spend(terms.values.size * steps_per_offer)
+  pool = Pool.new(terms, draft)
+  for fit in first_fits(pool, edit budget) {
+    draft.book(Booking { swap: pool.swap_of(fit.kind, fit.members, draft) })
   }
 }
 

@@ -1,0 +1,36 @@
+import random
+import ./ledger { Booking, Ledger }
+import ./listing { list_candidates }
+import ./plan { follows_the_rules }
+import ./terms { Offer, Terms }
+
+fn random_terms(edit rng: random.Rng) -> Terms {
+  offers = List.filled_by(rng.below(30), _ => {
+    giver = rng.below(12)
+    Offer { giver: "{giver}", receiver: "{(giver + rng.between(1, 11)) % 12}" }
+  })
+
+  Terms.new(offers, ["0", "1"], rng.below(7), rng.below(7))
+}
+
+test "the first fits follow the rules, and leave no candidate among the others" (seed: u32) {
+  var rng = random.new(seed), budget = Budget.new(1_000_000), ledger = Ledger.new()
+  terms = random_terms(edit rng)
+  pool = Pool.new(terms, ledger)
+  swaps = first_fits(pool, edit budget).map(fit => pool.swap_of(fit.kind, fit.members, ledger))
+  expect follows_the_rules(swaps, terms, ledger)
+
+  for swap in swaps { ledger.book(Booking { swap }) }
+  left = list_candidates(Pool.new(terms, ledger), edit budget)
+  expect left.is_complete and left.candidates.count() == 0
+}
+
+test "each handover is paid for, and a short budget keeps what it found" (seed: u32) {
+  var rng = random.new(seed)
+  (pool, steps) = (Pool.new(random_terms(edit rng), Ledger.new()), rng.below(40))
+  var short = Budget.new(steps), ample = Budget.new(1_000_000)
+  (few, all) = (first_fits(pool, edit short), first_fits(pool, edit ample))
+  expect few == all.first_items(few.size)
+  expect 2 * few.sum(fit => fit.members.size - 1) <= steps - short.left
+  if 1_000_000 - ample.left <= steps { expect few == all }
+}
