@@ -23,6 +23,18 @@ test "a list that the budget doesn't cover is refused, and not cut short" {
   expect Market.new(offers("ab ba bc ca"), 3).candidates(budget: 300) fails OutOfBudget {}
 }
 
+test "each way to continue a cut chain costs as much as the whole chain" {
+  line = List.filled_by(100, n => Offer { giver: "{n}", receiver: "{n + 1}" })
+  endings = List.filled_by(50, n => Offer { giver: "99", receiver: "end {n}" })
+  var market = Market.new(line + endings, 101, ["0"])
+  market.confirm(Swap.chain(List.filled_by(101, n => "{n}")))
+  market.withdraw("100")
+
+  // There are 50 candidates of 101 people, at 100 steps each.
+  expect market.candidates(budget: 500_000) fails OutOfBudget {}
+  expect market.candidates(budget: 506_000).size == 50
+}
+
 test "a very long circle is found under a limit that's as good as none" {
   ring = List.filled_by(2000, n => Offer { giver: "{n}", receiver: "{(n + 1) % 2000}" })
   expect Market.new(ring, 1 << 56).candidates(1_000_000).map(swap => swap.people.size) == [2000]
