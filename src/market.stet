@@ -96,6 +96,9 @@ pub fn Market.candidates(self, budget: Size = default_budget) -> List<Swap> fail
   claim fails == Budget.spend failed _
   claim steps_paid() <= budget
 
+  // The budget limits the size of the answer.
+  claim if succeeds { 100 * result.sum(swap => swap.people.size) <= budget }
+
   pool = Pool.new(@terms, @ledger)
   var steps = Budget.new(budget)
   listing = list_candidates(pool, edit steps)
