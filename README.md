@@ -99,7 +99,7 @@ checks are proved to let through only plans in which:
 - `plan` and `candidates` never pay more steps than they were given, and `candidates` fails exactly when
   it can't pay.
 - The listing pays for each offer that it considers following, and 100 steps for each person in each
-  candidate that it keeps.
+  candidate that it keeps. The swaps that `candidates` returns hold at most one name for each 100 steps.
 - Each round of the search, dives included, first pays at least 8 steps for each person in each of its
   candidates. Each further attempt, and the filling in at the end, first pays 30 steps for each offer.
 

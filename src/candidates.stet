@@ -9,6 +9,7 @@ type Entry { kind: Kind, value: Int, start: Size, end: Size } where value >= 0
 // People are numbered from 0 up to `person_count`.
 pub type Candidates { pub readonly person_count: Size, entries: List<Entry>, people: List<u32> }
   claim every entry in @entries { entry.start <= entry.end <= @people.size }
+  claim every id in 1..@entries.size { @entries[id - 1].end <= @entries[id].start }
 
 pub fn Candidates.new(person_count: Size) -> Candidates {
   Candidates { person_count, entries: [], people: [] }
@@ -29,6 +30,12 @@ pub fn Candidates.add(edit self, kind: Kind, members: [u32], value: Int) {
 pub fn Candidates.count(self) -> Size { @entries.size }
 
 pub spec fn Candidates.member_count(self) -> Int { @people.size }
+
+// The same, for this candidate and those after it.
+pub spec fn Candidates.members_from(self, id: Int) -> Int {
+  entry = @entries.get(id) else return 0
+  @people.size - entry.start
+}
 
 pub fn Candidates.ids(self) -> List<Int> {
   claim result.size == @count() and every id in 0..@count() { result[id] == id }

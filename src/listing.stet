@@ -7,7 +7,7 @@ import ./pool { Pool, Start }
 
 // Keeping a candidate costs this for each of its people. It pays for preparing the candidate for
 // the search, and makes the budget a limit on memory too.
-const steps_per_member = 100
+pub const steps_per_member = 100
 
 // If the budget ran out, the listing isn't complete, and what it lacks is the longer candidates.
 pub data Listing { candidates: Candidates, is_complete: Bool }

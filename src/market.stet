@@ -2,7 +2,7 @@
 
 import ./budget { Budget, OutOfBudget, default_budget, steps_paid }
 import ./ledger { Booking, Ledger }
-import ./listing { list_candidates }
+import ./listing { list_candidates, steps_per_member }
 import ./plan { Plan, are_separate, follows_the_rules, keeps_all }
 import ./planner { propose, quality_is_true, search_finished }
 import ./pool { Pool }
@@ -105,7 +105,19 @@ pub fn Market.candidates(self, budget: Size = default_budget) -> List<Swap> fail
   if not listing.is_complete { fail OutOfBudget {} }
 
   found = listing.candidates
-  List.filled_by(found.count(), id => pool.swap_of(found.kind(id), found.members(id), @ledger))
+  var swaps = List<Swap>()
+  for id in 0..found.count() {
+    invariant steps.left + steps_paid() == budget and not Budget.spend failed _
+    invariant 100 * (swaps.sum(swap => swap.people.size) + found.members_from(id))
+      <= budget - steps.left
+
+    // If the swap continues a cut chain, the listing paid only for the new part.
+    swap = pool.swap_of(found.kind(id), found.members(id), @ledger)
+    steps.spend((swap.people.size - found.members(id).size) * steps_per_member)
+    swaps.push(swap)
+  }
+
+  swaps
 }
 
 // Adds up the offers that a swap uses. Returns none if one of its handovers wasn't offered.
