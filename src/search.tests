@@ -79,3 +79,13 @@ test "neither a branch nor a dive advances for free" {
 
   expect dive_rounds > 0
 }
+
+// At this size, work that grows with the square of the length passes a test's limit.
+test "two very long candidates that differ only at their ends can be told apart" {
+  shared_count: u32 = 1_000_000
+  common = List.filled_by(shared_count, person => u32(person))
+  var candidates = Candidates.new(shared_count + 1)
+  candidates.add(:circle, common, 1)
+  candidates.add(:circle, common + [shared_count], 1)
+  expect contested_pair(candidates, [0, 1]) == (0, shared_count)
+}

@@ -1,7 +1,7 @@
 // Markets that are too large for the model, and that the search should still do well on.
 
 import random
-import swaps { Market, Offer }
+import swaps { Market, Offer, Swap }
 import ./shorthand
 
 test "many separate groups are each searched by themselves" {
@@ -96,4 +96,17 @@ test "a chain grows past the length that could be listed, but not past its limit
 
   plan = Market.new(offers, 30, ["a0"]).plan(budget: 5_000_000)
   expect plan.swaps.map(swap => swap.people.size) == [30] and plan.quality is :unfinished(_)
+}
+
+// At this size, work that grows with the square of the length passes a test's limit.
+test "a very long chain can be confirmed twice, cut and continued" {
+  size = 100_000
+  line = List.filled_by(size - 1, n => Offer { giver: "{n}", receiver: "{n + 1}" })
+  var market = Market.new(line + [Offer { giver: "{size - 2}", receiver: "end" }], size, ["0"])
+  for _ in 0..2 { market.confirm(Swap.chain(List.filled_by(size, n => "{n}"))) }
+
+  market.withdraw("{size - 1}")
+  plan = market.plan(budget: 10_000)
+  expect plan.value == size - 1 and plan.quality is :best
+  market.confirm(plan.swaps[0])
 }
