@@ -175,6 +175,9 @@ pub fn Market.confirm(edit self, swap: Swap) fails Refusal {
     }
   }
 
+  // A whole swap isn't compared again for each of its people.
+  claim Booking.is_kept_by.calls.size <= 2
+
   if @terms.refusal(swap) is some(refusal) { fail refusal }
   if swap.people.first_where(person => @ledger.clashes(person, swap)) is some(person) {
     fail :takes_part_twice(person)
