@@ -45,20 +45,36 @@ pub fn Ledger.open_chain_ending_at(self, person: Str) -> read Swap? {
 pub fn Ledger.swaps(self) -> List<Swap> { @bookings.map((_, booking) => booking.swap) }
 
 // Whether the person has a booking that `swap` would break.
-pub fn Ledger.clashes(self, person: Str, swap: Swap) -> Bool {
+fn Ledger.clashes(self, person: Str, swap: Swap) -> Bool {
   @booking_of(person) is some(booking) and not booking.is_kept_by(swap)
+}
+
+// The first of a swap's people who has a booking that it would break.
+pub fn Ledger.first_clash(self, swap: Swap) -> Text? {
+  claim (result is none) == every person in swap.people { not @clashes(person, swap) }
+  claim if result is some(person) { swap.people.has(person) and @clashes(person, swap) }
+
+  // A swap can only keep the booking that starts with the same person.
+  first = try swap.people.first()
+  if @clashes(first, swap) { return first }
+  swap.people.first_where(person => @keys.get(person) is some(key) and key != first)
 }
 
 // Adds a booking, in place of the one that it repeats or continues.
 pub fn Ledger.book(edit self, booking: Booking) {
   require not booking.swap.people.is_empty()
-  require every person in booking.swap.people { not @clashes(person, booking.swap) }
   claim every person: Text {
     @booking_of(person)
       == if booking.swap.people.has(person) { booking } else { (old self).booking_of(person) }
   }
 
+  if @first_clash(booking.swap) is not none { panic("a booking breaks no other") }
+
   key = booking.swap.people[0]
+  prove every person in booking.swap.people {
+    if @keys.get(person) is some(own) { own == key }
+  }
+
   for person in booking.swap.people { @keys[person] = key }
   @bookings[key] = booking
 }

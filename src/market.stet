@@ -179,9 +179,7 @@ pub fn Market.confirm(edit self, swap: Swap) fails Refusal {
   claim Booking.is_kept_by.calls.size <= 2
 
   if @terms.refusal(swap) is some(refusal) { fail refusal }
-  if swap.people.first_where(person => @ledger.clashes(person, swap)) is some(person) {
-    fail :takes_part_twice(person)
-  }
+  if @ledger.first_clash(swap) is some(person) { fail :takes_part_twice(person) }
 
   @ledger.book(Booking { swap })
 }

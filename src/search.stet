@@ -288,6 +288,7 @@ fn contested_pair(candidates: Candidates, order: [Int]) -> (u32, u32)? {
 }
 
 fn in_just_one(these: [u32], those: [u32]) -> u32 {
-  (these + those).first_where(person => these.has(person) != those.has(person))
+  in_both = Set.of(these).intersection(Set.of(those))
+  (these + those).first_where(person => not in_both.has(person))
     else panic("only one arrangement of the same people is searched")
 }
