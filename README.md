@@ -89,15 +89,17 @@ checks are proved to let through only plans in which:
 
 **Proved of a plan:**
 - Its `value` is the sum of the offers that it uses.
-- It's called best exactly when the budget covered the whole listing, and the search of every separate
-  group of people finished.
-- If the budget covered the listing, the search's ceiling is true: no set of separate candidates from
+- It's called best exactly when the listing was complete, and the search of every separate group of
+  people finished.
+- It's unfinished only if some work didn't fit in the budget, or in a third of it if the listing was
+  cut short. So a budget that's enough for `candidates` may not be enough for a best plan.
+- If the listing was complete, the search's ceiling is true: no set of separate candidates from
   that list, added to the confirmed swaps, is worth more. So none beats a best plan, or an unfinished
   plan's ceiling. The proof starts from the list, and that the list is right is only tested.
 
 **Proved of the budget:**
 - `plan` and `candidates` never pay more steps than they were given, and `candidates` fails exactly when
-  it can't pay.
+  its next payment would exceed them.
 - The listing pays for each offer that it considers following, and 100 steps for each person in each
   candidate that it keeps. The swaps that `candidates` returns hold at most one name for each 100 steps.
 - Each round of the search, dives included, first pays at least 8 steps for each person in each of its
@@ -107,7 +109,7 @@ checks are proved to let through only plans in which:
 confirmations and withdrawals:
 - The candidates are all the permitted swaps, each listed once and with its true value. "No permitted
   plan beats a best one" rests on this.
-- The ceiling is true when the budget didn't cover the listing.
+- The ceiling is true when the listing was cut short.
 - The search's plans pass the checks.
 - Filling in pays for the offers that it reads, and leaves no swap among the people who are still free
   unless the budget runs out.

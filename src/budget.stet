@@ -27,6 +27,11 @@ pub fn Budget.spend(edit self, steps: Size) -> ignorable Size fails OutOfBudget 
 // refilling one can't hide any.
 pub spec fn steps_paid() -> Int { Budget.spend.calls.sum(call => call.result else 0) }
 
+// Whether a function was refused a payment of more than `left` steps.
+pub spec fn needed_more_than(left: Int) -> Bool {
+  any Budget.spend(_, steps) failed _ { steps > left }
+}
+
 // Lets some work spend at most one part in `parts` of what's left.
 pub fn Budget.with_part<T>(edit self, parts: Size, work: fn(edit Budget) -> T) -> T {
   require parts >= 1

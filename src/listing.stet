@@ -1,7 +1,7 @@
 // Lists the circles and chains in a pool.
 
 import graph { Graph }
-import ./budget { Budget, OutOfBudget, steps_paid }
+import ./budget { Budget, OutOfBudget, needed_more_than, steps_paid }
 import ./candidates { Candidates }
 import ./pool { Pool, Start }
 
@@ -37,6 +37,7 @@ spec fn offers_weighed() -> Int {
 
 pub fn list_candidates(pool: Pool, edit budget: Budget) -> Listing {
   claim result.is_complete == not Budget.spend failed _
+  claim result.is_complete or needed_more_than(budget.left)
   claim budget.left + steps_paid() == old budget.left
   claim offers_weighed() <= old budget.left - budget.left
 

@@ -1,10 +1,10 @@
 // A market's state: its terms, what has been confirmed and who has withdrawn.
 
-import ./budget { Budget, OutOfBudget, default_budget, steps_paid }
+import ./budget { Budget, OutOfBudget, default_budget, needed_more_than, steps_paid }
 import ./ledger { Booking, Ledger }
 import ./listing { list_candidates, steps_per_member }
 import ./plan { Plan, are_separate, follows_the_rules, keeps_all }
-import ./planner { propose, quality_is_true, search_finished }
+import ./planner { budget_ran_out, propose, quality_is_true, search_finished }
 import ./pool { Pool }
 import ./relaxation { Relaxation }
 import ./search { Search }
@@ -78,6 +78,7 @@ pub fn Market.plan(self, budget: Size = default_budget) -> Plan uses nothing {
   claim keeps_all(result.swaps, @ledger)
   claim result.value == result.swaps.sum(swap => @terms.worth(swap))
   claim (result.quality is :best) == search_finished()
+  claim result.quality is :best or budget_ran_out(budget)
   claim quality_is_true(result, @terms, @confirmed())
   claim steps_paid() <= budget
 
@@ -94,6 +95,7 @@ pub fn Market.plan(self, budget: Size = default_budget) -> Plan uses nothing {
 // fails if the budget doesn't cover them all.
 pub fn Market.candidates(self, budget: Size = default_budget) -> List<Swap> fails OutOfBudget {
   claim fails == Budget.spend failed _
+  claim if fails { needed_more_than(budget - steps_paid()) }
   claim steps_paid() <= budget
 
   // The budget limits the size of the answer.

@@ -1,6 +1,6 @@
 // Makes a plan: lists the candidates, searches among them, and says how good the result is.
 
-import ./budget { Budget, OutOfBudget, steps_paid }
+import ./budget { Budget, OutOfBudget, needed_more_than, steps_paid }
 import ./first_fit { first_fits }
 import ./groups { ceilings_add_up, separate_groups }
 import ./ledger { Booking, Ledger }
@@ -30,6 +30,12 @@ pub spec fn search_finished() -> Bool {
     }
 }
 
+// Whether some work didn't fit in the budget, or in a third of it if a listing was cut short.
+pub spec fn budget_ran_out(steps: Int) -> Bool {
+  has_listed_all = every list_candidates returned listing { listing.is_complete }
+  needed_more_than((if has_listed_all { steps } else { steps / 3 }) - steps_paid())
+}
+
 // Whether no choice among the candidates, along with the confirmed swaps, is worth more than the
 // plan's quality says. This covers only a listing that's complete.
 pub spec fn quality_is_true(plan: Plan, terms: Terms, confirmed: [Swap]) -> Bool {
@@ -43,6 +49,7 @@ pub spec fn quality_is_true(plan: Plan, terms: Terms, confirmed: [Swap]) -> Bool
 // The plan has the confirmed swaps along with the new ones.
 pub fn propose(terms: Terms, confirmed: Ledger, steps: Size) -> Plan {
   claim (result.quality is :best) == search_finished()
+  claim result.quality is :best or budget_ran_out(steps)
   claim quality_is_true(result, terms, confirmed.swaps())
   claim result.value == result.swaps.sum(swap => terms.worth(swap))
   claim steps_paid() <= steps
@@ -68,6 +75,7 @@ pub fn propose(terms: Terms, confirmed: Ledger, steps: Size) -> Plan {
     }
 
     invariant budget.left + steps_paid() == steps
+    invariant (first.has_listed_all and first.has_searched_all) or budget_ran_out(steps)
 
     budget.spend(terms.values.size * steps_per_offer) catch OutOfBudget(_) { break }
     latest = add_swaps(terms, edit draft, edit budget)
@@ -112,6 +120,7 @@ fn add_swaps(terms: Terms, edit draft: Ledger, edit budget: Budget) -> Attempt {
   }
 
   claim budget.left + steps_paid() == old budget.left
+  claim (result.has_listed_all and result.has_searched_all) or budget_ran_out(old budget.left)
   claim before list_candidates(_, part) { part.left == old budget.left / 3 }
 
   pool = Pool.new(terms, draft)
@@ -166,6 +175,7 @@ fn fill_in(terms: Terms, edit draft: Ledger, edit budget: Budget) fails OutOfBud
 // The searches take turns, so that a hard group can't use up the budget of the easy ones.
 fn take_turns(edit searches: [Search], edit budget: Budget) {
   claim budget.left + steps_paid() == old budget.left
+  claim (every search in searches { search.is_finished() }) or needed_more_than(budget.left)
   claim every at, before in old searches {
     identical(searches[at].candidates, before.candidates)
       and if before.has_lost_nothing() { searches[at].has_lost_nothing() }
@@ -174,6 +184,9 @@ fn take_turns(edit searches: [Search], edit budget: Budget) {
   var waiting = Deque<Int>()
   for at in 0..searches.size { waiting.push_back(at) }
   while waiting.pop_front() is some(at) {
+    invariant needed_more_than(budget.left)
+      or every other, search in searches { search.is_finished() or waiting.items().has(other) }
+
     if searches[at].is_finished() { continue }
 
     // What's left may still be enough for a smaller group.

@@ -1,0 +1,18 @@
+import ./candidates { Candidates }
+
+// Each person can pair with their two neighbors. If their number is odd, that takes a search.
+fn ring_search(count: Size) -> Search {
+  var candidates = Candidates.new(count)
+  for person in 0..count {
+    candidates.add(:circle, [u32(person), u32((person + 1) % count)], 2)
+  }
+
+  Search.new(candidates)
+}
+
+test "a group that the budget can't serve doesn't stop a smaller one" {
+  var searches = [ring_search(1001), ring_search(5)], budget = Budget.new(10_000)
+  expect not searches[1].is_finished()
+  take_turns(edit searches, edit budget)
+  expect searches[1].is_finished() and not searches[0].is_finished()
+}
