@@ -79,7 +79,8 @@ checks are proved to let through only plans in which:
 **Proved of a market:**
 - `Market.new` refuses offers exactly when one is to its own giver or has two values.
 - `confirm` accepts a swap exactly when it follows the first three rules above and breaks no confirmed
-  swap. Everyone outside the swap is left as they were, and a refusal changes nothing.
+  swap. Everyone outside the swap is left as they were, and a refusal changes nothing and gives a true
+  reason.
 - Every donor, and everyone who is in an offer, can always withdraw. Nobody else can, and no call
   undoes a withdrawal.
 - A withdrawal releases the person's whole circle. In a chain it keeps the handovers before them, and
@@ -113,6 +114,5 @@ confirmations and withdrawals:
 - The search's plans pass the checks.
 - Filling in pays for the offers that it reads, and leaves no swap among the people who are still free
   unless the budget runs out.
-- A refusal gives the right reason.
 
 How much time and memory a step takes is only measured.

@@ -157,6 +157,15 @@ pub fn Market.confirm(edit self, swap: Swap) fails Refusal {
       if (old @ledger).booking_of(person) is some(booking) { booking.is_kept_by(swap) }
     })
 
+  // The reason that's given is a true one.
+  claim if fails refusal {
+    @terms.bears_out(refusal, swap)
+      or (refusal is :takes_part_twice(person)
+        and swap.people.has(person)
+        and @ledger.booking_of(person) is some(booking)
+        and not booking.is_kept_by(swap))
+  }
+
   claim identical(@terms, old @terms)
   claim if fails { identical(self, old self) }
   claim if succeeds {

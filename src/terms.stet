@@ -110,9 +110,30 @@ pub spec fn Terms.allows(self, swap: Swap) -> Bool {
     }
 }
 
+// Whether what a refusal says is true of a swap by itself.
+pub spec fn Terms.bears_out(self, refusal: Refusal, swap: Swap) -> Bool {
+  people = swap.people
+  match refusal {
+    :too_short => people.size < 2
+    :too_long(limit) => people.size > limit
+      and limit == if swap.kind is :circle { @longest_circle } else { @longest_chain }
+    :not_a_donor(person) =>
+      swap.kind is :chain and people.first() == person and not @donors.has(person)
+    :withdrawn(person) => people.has(person) and @withdrawn.has(person)
+    :takes_part_twice(person) => any at, other in people {
+      other == person and people[..at].has(person)
+    }
+    :not_offered(giver, receiver) => not @values.has((giver, receiver))
+      and any at in 0..swap.giver_count() {
+        people[at] == giver and (people.get(at + 1) else people[0]) == receiver
+      }
+  }
+}
+
 // Returns what's wrong with a swap, without regard to any other swap.
 pub fn Terms.refusal(self, swap: Swap) -> Refusal? {
   claim (result is none) == @allows(swap)
+  claim if result is some(refusal) { @bears_out(refusal, swap) }
 
   people = swap.people
   if people.size < 2 { return :too_short }
