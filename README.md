@@ -86,6 +86,7 @@ checks are proved to let through only plans in which:
 - A withdrawal releases the person's whole circle. In a chain it keeps the handovers before them, and
   releases the people after them and a donor who is left alone. A longer chain can then be confirmed.
   Nobody else's swap changes.
+- No call breaks a confirmed swap whose people all remain.
 - `confirmed()` lists each confirmed swap once, and they all follow the rules.
 
 **Proved of a plan:**

@@ -23,6 +23,15 @@ pub type Market { terms: Terms, people: Set<Text>, ledger: Ledger }
   claim every method {
     every person in old @terms.withdrawn { @terms.withdrawn.has(person) }
   }
+  // No call breaks a confirmed swap whose people all remain.
+  claim every method {
+    every person: Text {
+      if (old @ledger).booking_of(person) is some(booking)
+          and (every other in booking.swap.people { not @terms.withdrawn.has(other) }) {
+        @ledger.booking_of(person) is some(now) and booking.is_kept_by(now.swap)
+      }
+    }
+  }
 
 pub data UnknownPerson { name: Text }
 
