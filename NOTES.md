@@ -5,6 +5,15 @@
   whole, since otherwise someone would give and not receive. A chain keeps its handovers up to that
   person, and the people after them are released. The chain's new last person had agreed to give, so
   a plan may continue the chain from them. No other confirmed swap is ever lengthened.
+- **Should a donor further along a broken swap keep their part of it?** If d and e are donors, and a
+  withdraws from d -> a -> e -> f, then e and f are released, and the next plan may give e's item to
+  someone else. The alternative is to keep e -> f confirmed, though e had agreed to give in a swap in
+  which they also received.
+- **Should confirming a cut chain as it stands end it?** It does, so a caller who confirms every swap
+  of an unfinished plan can lose a continuation that a larger budget would have found. The alternative
+  is to leave it open, and to end it by a separate call.
+- **Is a circle the same swap when it's written from another of its people?** No. Once a -> b -> a is
+  confirmed, b -> a -> b is refused as an overlap. The alternative is to accept it as a repeat.
 - **How long may a chain be?** The spec has the user give only a longest circle, yet speaks of a
   chain's limit too. Chains have a limit of their own, which is the circle's unless it's given. Both
   count people, and a chain's donor is one of them.
@@ -30,7 +39,7 @@
 - The same calls in the same order always give the same plan. Which of two equally good plans that is
   can depend on the order of the offers.
 - Plans and candidates write a circle from its first name in byte order. A confirmed circle stays as
-  it was written, and confirming it again from another of its people is refused as an overlap.
+  it was written.
 - A plan that reaches its ceiling is still `unfinished` if some candidates weren't listed.
 - A chain that a withdrawal has cut can no longer be continued once it's confirmed again, whether
   longer or as it stands. If only its donor is left, it's released.

@@ -46,8 +46,9 @@ and withdrawals in order.
 
 ## The budget
 A budget counts steps and not time, so a call always gives the same answer. The default is a billion
-steps, which takes up to a few seconds and a few hundred MB. Listing the candidates may use a third
-of it. Reading the offers once, and checking the plan, aren't counted.
+steps, which usually takes up to a few seconds and a few hundred MB. Markets of a million offers have
+taken 11 s or 1 GB, and `candidates` needs more memory if the names are long. In a plan, listing the
+candidates may use a third of the budget. Reading the offers once, and checking the plan, aren't counted.
 
 These are from bench/main.stet, with the default budget and random values from 1 to 100.
 

@@ -159,7 +159,8 @@ pub fn Market.confirmed_for(self, person: Str) -> read Swap? {
 }
 
 // Fixes a swap, so that every later plan has it. It needn't come from a plan, and confirming it
-// twice is harmless.
+// twice is harmless. But a chain that a withdrawal has cut can't be continued once it's confirmed
+// again, even as it stands.
 pub fn Market.confirm(edit self, swap: Swap) fails Refusal {
   claim succeeds
     == (@terms.allows(swap) and every person in swap.people {
