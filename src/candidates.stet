@@ -76,6 +76,10 @@ pub fn Candidates.best_arrangements(self) -> Candidates {
 
   var ids = best.values(), arranged = Candidates.new(@person_count)
   ids.sort_by_int(id => -@value(id))
+  prove every id in 0..@count() {
+    any kept in ids { @stands_in(kept, self, id) }
+  }
+
   for at, id in ids {
     invariant arranged.count() == at and every done in 0..at {
       arranged.people_in(done) == @people_in(ids[done])
@@ -83,6 +87,10 @@ pub fn Candidates.best_arrangements(self) -> Candidates {
     }
 
     arranged.add(@kind(id), @members(id), @value(id))
+  }
+
+  prove every id in 0..@count() {
+    any own in 0..arranged.count() { arranged.stands_in(own, self, id) }
   }
 
   arranged
