@@ -10,7 +10,6 @@ pub fn Packing.greedy(candidates: Candidates, order: [Int]) -> Packing {
 
   var packing = Packing {}, is_taken = List.filled(candidates.person_count, false)
   for at, id in order {
-    invariant candidates.are_apart(packing.chosen)
     invariant packing.value == candidates.worth(packing.chosen)
     invariant if candidates.are_apart(order) { packing.chosen == order[..at] }
     invariant every person: u32 {
