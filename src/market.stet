@@ -139,6 +139,35 @@ pub fn Market.value_of(self, swap: Swap) -> Int? {
   @terms.value_of(swap)
 }
 
+// Lists the offers that stand, by giver and then receiver in byte order.
+pub fn Market.offers(self) -> List<Offer> {
+  claim every offer in result {
+    @terms.stands(offer.giver, offer.receiver)
+      and @terms.values.get((offer.giver, offer.receiver)) == offer.value
+  }
+
+  claim every (giver, receiver), value in @terms.values {
+    if @terms.stands(giver, receiver) { result.has(Offer { giver, receiver, value }) }
+  }
+
+  var offers = List<Offer>()
+  for (giver, receiver), value in @terms.values {
+    if @terms.stands(giver, receiver) { offers.push(Offer { giver, receiver, value }) }
+  }
+
+  offers.sort_by(offer => (offer.giver[..], offer.receiver[..]))
+  offers
+}
+
+// Lists the donors who haven't withdrawn, in byte order.
+pub fn Market.donors(self) -> List<Text> {
+  claim every person: Text {
+    result.has(person) == (@terms.donors.has(person) and not @terms.withdrawn.has(person))
+  }
+
+  @terms.donors.difference(@terms.withdrawn).into_list().sorted()
+}
+
 pub fn Market.confirmed(self) -> List<Swap> {
   claim are_separate(result)
   claim every swap in result {

@@ -38,6 +38,7 @@ Refusal is Shown {
   }
 }
 
+// `values` and `donors` keep their entries for people who have withdrawn.
 pub data Terms {
   // Each offer's value, by its giver and receiver.
   values: Map<(Text, Text), u32>,
@@ -89,6 +90,10 @@ pub spec fn are_values_of(values: Map<(Text, Text), u32>, offers: [Offer]) -> Bo
     and every pair, _ in values {
       any offer in offers { pair == (offer.giver, offer.receiver) }
     }
+}
+
+pub fn Terms.stands(self, giver: Str, receiver: Str) -> Bool {
+  @values.has((giver, receiver)) and not @withdrawn.has(giver) and not @withdrawn.has(receiver)
 }
 
 spec fn are_distinct(people: [Text]) -> Bool {
