@@ -9,7 +9,9 @@ import ./pool { Pool }
 import ./relaxation { Relaxation }
 import ./search { Search }
 import ./swap { Swap }
-import ./terms { BadOffer, Offer, Refusal, Terms, are_consistent, are_values_of }
+import ./terms {
+  BadOffer, Offer, Refusal, Terms, are_consistent, are_values_of, is_named_in, values_of,
+}
 
 part proofs/market
 
@@ -19,7 +21,11 @@ pub type Market { terms: Terms, people: Set<Text>, ledger: Ledger }
     if @ledger.booking_of(person) is some(booking) { @terms.allows(booking.swap) }
   }
   // Nobody loses the right to withdraw, and no withdrawal is undone.
-  claim every method { identical(@people, old @people) }
+  claim every method {
+    every person: Text {
+      if (old @people).has(person) { @people.has(person) }
+    }
+  }
   claim every method {
     every person in old @terms.withdrawn { @terms.withdrawn.has(person) }
   }
@@ -32,11 +38,21 @@ pub type Market { terms: Terms, people: Set<Text>, ledger: Ledger }
       }
     }
   }
+  // A refused change leaves the market exactly as it was.
+  claim every method {
+    if fails { identical(self, old self) }
+  }
 
 pub data UnknownPerson { name: Text }
 
 UnknownPerson is Shown {
   fn text(self) -> Text { "{@name} is in no offer, and isn't a donor" }
+}
+
+pub data WithdrawnPerson { name: Text }
+
+WithdrawnPerson is Shown {
+  fn text(self) -> Text { "{@name} has withdrawn" }
 }
 
 // Both limits count people, including a chain's donor. Chains have the same limit as circles unless
@@ -58,9 +74,7 @@ pub fn Market.new(
   // These are the people who may withdraw.
   claim if succeeds {
     every person: Text {
-      result.people.has(person)
-        == (donors.has(person)
-          or any offer in offers { offer.giver == person or offer.receiver == person })
+      result.people.has(person) == (donors.has(person) or is_named_in(person, offers))
     }
   }
 
@@ -187,6 +201,70 @@ pub fn Market.confirmed_for(self, person: Str) -> read Swap? {
   (try @ledger.booking_of(person)).swap
 }
 
+// Adds all of the offers, or none. One that already stands takes the new value, even in a confirmed
+// swap.
+pub fn Market.add_offers(edit self, offers: [Offer]) fails BadOffer | WithdrawnPerson {
+  claim succeeds
+    == (are_consistent(offers)
+      and every person in @terms.withdrawn { not is_named_in(person, offers) })
+  claim if fails BadOffer(fault) { fault.is_true_of(offers) }
+  claim if fails WithdrawnPerson(person) {
+    @terms.withdrawn.has(person.name) and is_named_in(person.name, offers)
+  }
+
+  claim if succeeds {
+    every offer in offers {
+      @terms.values.get((offer.giver, offer.receiver)) == offer.value
+    }
+  }
+
+  claim every pair: (Text, Text) {
+    @terms.values.get(pair) == (old @terms.values).get(pair)
+      or any offer in offers { pair == (offer.giver, offer.receiver) }
+  }
+
+  claim if succeeds {
+    every person: Text {
+      @people.has(person) == ((old @people).has(person) or is_named_in(person, offers))
+    }
+  }
+
+  claim identical(@terms, Terms { ..old @terms, values: @terms.values })
+  claim identical(@ledger, old @ledger)
+
+  values = values_of(offers)
+  for offer in offers {
+    if @terms.withdrawn.has(offer.giver) { fail WithdrawnPerson { name: offer.giver } }
+    if @terms.withdrawn.has(offer.receiver) { fail WithdrawnPerson { name: offer.receiver } }
+  }
+
+  for (giver, receiver), value in values {
+    @terms.values[(giver, receiver)] = value
+    @people.add(giver)
+    @people.add(receiver)
+  }
+}
+
+// Lets a person start a chain. They may be new, or a donor already.
+pub fn Market.add_donor(edit self, person: Str) fails WithdrawnPerson {
+  claim fails == @terms.withdrawn.has(person)
+  claim if fails refusal { refusal.name == person }
+  claim if succeeds {
+    every other: Text {
+      @terms.donors.has(other) == (other == person or (old @terms.donors).has(other))
+        and @people.has(other) == (other == person or (old @people).has(other))
+    }
+  }
+
+  claim identical(@terms, Terms { ..old @terms, donors: @terms.donors })
+  claim identical(@ledger, old @ledger)
+
+  if @terms.withdrawn.has(person) { fail WithdrawnPerson { name: person } }
+
+  @terms.donors.add(person)
+  @people.add(person)
+}
+
 // Fixes a swap, so that every later plan has it. It needn't come from a plan, and confirming it
 // twice is harmless. But a chain that a withdrawal has cut can't be continued once it's confirmed
 // again, even as it stands.
@@ -206,7 +284,6 @@ pub fn Market.confirm(edit self, swap: Swap) fails Refusal {
   }
 
   claim identical(@terms, old @terms)
-  claim if fails { identical(self, old self) }
   claim if succeeds {
     every person in swap.people {
       @ledger.booking_of(person) == Booking { swap, is_open: false }
@@ -239,7 +316,6 @@ pub fn Market.confirm(edit self, swap: Swap) fails Refusal {
 // the chain from there.
 pub fn Market.withdraw(edit self, person: Str) fails UnknownPerson {
   claim succeeds == @people.has(person)
-  claim if fails { identical(self, old self) }
   claim if succeeds {
     @terms.withdrawn.has(person) and @confirmed_for(person) is none
   }

@@ -64,6 +64,14 @@ pub fn Terms.new(
 
   claim if succeeds { are_values_of(result.values, offers) }
 
+  Terms { values: values_of(offers), donors: Set.of(donors), longest_circle, longest_chain }
+}
+
+pub fn values_of(offers: [Offer]) -> Map<(Text, Text), u32> fails BadOffer {
+  claim succeeds == are_consistent(offers)
+  claim if succeeds { are_values_of(result, offers) }
+  claim if fails fault { fault.is_true_of(offers) }
+
   var values = Map<(Text, Text), u32>()
   for offer in offers {
     if offer.giver == offer.receiver { fail :to_self(offer) }
@@ -73,7 +81,20 @@ pub fn Terms.new(
     if value != offer.value { fail :conflicting_value(offer) }
   }
 
-  Terms { values, donors: Set.of(donors), longest_circle, longest_chain }
+  values
+}
+
+pub spec fn BadOffer.is_true_of(self, offers: [Offer]) -> Bool {
+  match self {
+    :to_self(offer) => offers.has(offer) and offer.giver == offer.receiver
+    :conflicting_value(offer) => offers.has(offer) and any other in offers {
+      other.giver == offer.giver and other.receiver == offer.receiver and other.value != offer.value
+    }
+  }
+}
+
+pub spec fn is_named_in(person: Str, offers: [Offer]) -> Bool {
+  any offer in offers { offer.giver == person or offer.receiver == person }
 }
 
 // Nobody has an offer to themselves, and no offer has two values.

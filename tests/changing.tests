@@ -1,7 +1,7 @@
 // Markets whose offers and donors change.
 
-import swaps { Market, Offer }
-import ./shorthand { circle, offers, people }
+import swaps { BadOffer, Market, Offer, UnknownPerson, WithdrawnPerson }
+import ./shorthand { best, chain, circle, offers, people }
 
 test "offers and donors are listed once each, in byte order" {
   market = Market.new(offers("ba2 ac0 ab3 Ba aB ab3"), 3, people("édDd"))
@@ -18,4 +18,49 @@ test "a withdrawn person's offers aren't listed, though they still have a value"
   market.withdraw("d")
   expect market.offers() == offers("ab") and market.donors() == ["e"]
   expect market.value_of(circle("ad")) == 5
+}
+
+test "people join by offers or as donors, and plans go by the latest values" {
+  var market = Market.new(offers("ab3 ba1"), 3)
+  expect market.plan() == best([circle("ab")], 4)
+  market.add_offers(offers("bc2 ca4"))
+  expect market.plan() == best([circle("abc")], 9)
+  market.add_offers(offers("ba7"))
+  expect market.plan() == best([circle("ab")], 10)
+
+  for _ in 0..2 { market.add_donor("d") }
+  market.add_offers(offers("dc2"))
+  expect market.plan() == best([circle("ab"), chain("dc")], 12)
+  expect market.offers() == offers("ab3 ba7 bc2 ca4 dc2") and market.donors() == ["d"]
+}
+
+test "a refused addition says why, and adds no offer and nobody" {
+  var market = Market.new(offers("ab3 ba1 ca1"), 3, ["c"])
+  market.withdraw("c")
+  expect market.add_offers(offers("ea bb")) fails BadOffer(:to_self(Offer { giver: "b", .. }))
+  expect market.add_offers(offers("ab5 ab6")) fails BadOffer(:conflicting_value(Offer {
+    giver: "a",
+    receiver: "b",
+    ..,
+  }))
+
+  expect market.add_offers(offers(each("ea bc", "ea cb"))) fails WithdrawnPerson { name: "c" }
+  expect market.add_donor("c") fails WithdrawnPerson { name: "c" }
+  expect market.offers() == offers("ab3 ba1") and market.donors() == []
+  expect market.withdraw("e") fails UnknownPerson { name: "e" }
+}
+
+test "a fault in the list itself is reported first, and then the first person who has withdrawn" {
+  var market = Market.new(offers("ab"), 3)
+  for person in people("ab") { market.withdraw(person) }
+  expect market.add_offers(offers("ba cc")) fails BadOffer(:to_self(_))
+  expect market.add_offers(offers("ba ac")) fails WithdrawnPerson { name: "b" }
+}
+
+test "whoever joins can withdraw" {
+  var market = Market.new([], 3)
+  market.add_offers([])
+  market.add_offers(offers("ab ab"))
+  market.add_donor("d")
+  expect market.withdraw(each("a", "b", "d")) succeeds
 }

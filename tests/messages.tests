@@ -1,4 +1,4 @@
-import swaps { BadOffer, Offer, OutOfBudget, Refusal, UnknownPerson }
+import swaps { BadOffer, Offer, OutOfBudget, Refusal, UnknownPerson, WithdrawnPerson }
 
 test "a bad offer's message names its people" {
   to_self: BadOffer = :to_self(Offer { giver: "Ann", receiver: "Ann" })
@@ -19,4 +19,5 @@ test message {
 }
 
 expect "{UnknownPerson { name: "Ann" }}" == "Ann is in no offer, and isn't a donor"
+expect "{WithdrawnPerson { name: "Ann" }}" == "Ann has withdrawn"
 expect "{OutOfBudget {}}" == "the budget ran out"

@@ -1,6 +1,6 @@
 // Short ways to write markets in which each person's name is one letter.
 
-import swaps { Offer, Swap }
+import swaps { Offer, Plan, Swap }
 
 pub fn people(letters: Str) -> List<Text> { letters.char_list().map(letter => "{letter}") }
 
@@ -15,3 +15,5 @@ pub fn offers(words: Str) -> List<Offer> {
     Offer { giver: word[..1], receiver: word[1..2], value: u32(value) }
   })
 }
+
+pub fn best(swaps: [Swap], value: Int) -> Plan { Plan { swaps, value, quality: :best } }
