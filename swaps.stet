@@ -12,6 +12,7 @@ import ./src/terms
 pub type Market = market.Market
 pub type UnknownPerson = market.UnknownPerson
 pub type WithdrawnPerson = market.WithdrawnPerson
+pub type CantTakeBack = market.CantTakeBack
 pub type Offer = terms.Offer
 pub type BadOffer = terms.BadOffer
 pub type Refusal = terms.Refusal

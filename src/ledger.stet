@@ -21,25 +21,35 @@ pub fn Booking.is_kept_by(self, swap: Swap) -> Bool {
   swap == @swap
 }
 
-// A booking's key is its first person, and `keys` leads to it from each of its people.
-pub type Ledger { pub readonly bookings: Map<Text, Booking>, keys: Map<Text, Text> }
+// Which booking a person is in, and their position among its people.
+data Seat { key: Text, at: Size }
+
+// A booking's key is its first person, and `seats` leads to it from each of its people.
+pub type Ledger { pub readonly bookings: Map<Text, Booking>, seats: Map<Text, Seat> }
   claim every key, booking in @bookings { booking.swap.people.first() == key }
   claim every key, booking in @bookings {
-    every person in booking.swap.people { @keys.get(person) == key }
+    every person in booking.swap.people { @seats.get(person) is some(seat) and seat.key == key }
   }
-  claim every person, key in @keys {
-    @bookings.get(key) is some(booking) and booking.swap.people.has(person)
+  claim every person, seat in @seats {
+    @bookings.get(seat.key) is some(booking) and booking.swap.people.get(seat.at) == person
   }
 
-pub fn Ledger.new() -> Ledger { Ledger { bookings: Map(), keys: Map() } }
+pub fn Ledger.new() -> Ledger { Ledger { bookings: Map(), seats: Map() } }
 
 pub fn Ledger.booking_of(self, person: Str) -> read Booking? {
-  @bookings.get(try @keys.get(person))
+  @bookings.get((try @seats.get(person)).key)
 }
 
 pub fn Ledger.open_chain_ending_at(self, person: Str) -> read Swap? {
   booking = try @booking_of(person)
   if booking.is_open and booking.swap.people.last() == person { booking.swap } else { none }
+}
+
+// Whether a booking has one person give to the other. A long swap takes no longer than a short one.
+pub fn Ledger.has_handover(self, giver: Str, receiver: Str) -> Bool {
+  seat = @seats.get(giver) else return false
+  swap = @bookings[seat.key].swap
+  seat.at < swap.giver_count() and swap.people[swap.after(seat.at)] == receiver
 }
 
 pub fn Ledger.swaps(self) -> List<Swap> { @bookings.map((_, booking) => booking.swap) }
@@ -57,7 +67,7 @@ pub fn Ledger.first_clash(self, swap: Swap) -> Text? {
   // A swap can only keep the booking that starts with the same person.
   first = try swap.people.first()
   if @clashes(first, swap) { return first }
-  swap.people.first_where(person => @keys.get(person) is some(key) and key != first)
+  swap.people.first_where(person => @seats.get(person) is some(seat) and seat.key != first)
 }
 
 // Adds a booking, in place of the one that it repeats or continues.
@@ -72,10 +82,10 @@ pub fn Ledger.book(edit self, booking: Booking) {
 
   key = booking.swap.people[0]
   prove every person in booking.swap.people {
-    if @keys.get(person) is some(own) { own == key }
+    if @seats.get(person) is some(seat) { seat.key == key }
   }
 
-  for person in booking.swap.people { @keys[person] = key }
+  for at, person in booking.swap.people { @seats[person] = Seat { key, at } }
   @bookings[key] = booking
 }
 
@@ -90,8 +100,8 @@ pub fn Ledger.release(edit self, person: Str) -> Swap? {
     }
   }
 
-  key = try @keys.get(person)
+  key = (try @seats.get(person)).key
   booking = @bookings.swap_remove(key) else panic("every key leads to a booking")
-  for member in booking.swap.people { _ = @keys.swap_remove(member) }
+  for member in booking.swap.people { _ = @seats.swap_remove(member) }
   booking.swap
 }

@@ -8,7 +8,7 @@ import ./planner { budget_ran_out, propose, quality_is_true, search_finished }
 import ./pool { Pool }
 import ./relaxation { Relaxation }
 import ./search { Search }
-import ./swap { Swap }
+import ./swap { Handover, Swap }
 import ./terms {
   BadOffer, Offer, Refusal, Terms, are_consistent, are_values_of, is_named_in, values_of,
 }
@@ -53,6 +53,18 @@ pub data WithdrawnPerson { name: Text }
 
 WithdrawnPerson is Shown {
   fn text(self) -> Text { "{@name} has withdrawn" }
+}
+
+pub type CantTakeBack = not_standing(Handover) | in_confirmed_swap(Handover)
+
+CantTakeBack is Shown {
+  fn text(self) -> Text {
+    match self {
+      :not_standing(offer) => "no offer stands from {offer.giver} to {offer.receiver}"
+      :in_confirmed_swap(offer) =>
+        "a confirmed swap uses the offer from {offer.giver} to {offer.receiver}"
+    }
+  }
 }
 
 // Both limits count people, including a chain's donor. Chains have the same limit as circles unless
@@ -263,6 +275,47 @@ pub fn Market.add_donor(edit self, person: Str) fails WithdrawnPerson {
 
   @terms.donors.add(person)
   @people.add(person)
+}
+
+// Takes back all of the offers, or none. Naming one twice is harmless.
+pub fn Market.take_back(edit self, offers: [Handover]) fails CantTakeBack {
+  claim succeeds == every offer in offers {
+    (old @terms).stands(offer.giver, offer.receiver) and not is_promised(offer, @ledger)
+  }
+
+  claim if fails refusal {
+    match refusal {
+      :not_standing(offer) => offers.has(offer) and not @terms.stands(offer.giver, offer.receiver)
+      :in_confirmed_swap(offer) => offers.has(offer) and is_promised(offer, @ledger)
+    }
+  }
+
+  claim if succeeds {
+    every offer in offers { not @terms.values.has((offer.giver, offer.receiver)) }
+  }
+
+  claim every pair: (Text, Text) {
+    @terms.values.get(pair) == (old @terms.values).get(pair)
+      or any offer in offers { pair == (offer.giver, offer.receiver) }
+  }
+
+  claim identical(@terms, Terms { ..old @terms, values: @terms.values })
+  claim identical(@ledger, old @ledger)
+
+  for offer in offers {
+    if not @terms.stands(offer.giver, offer.receiver) { fail :not_standing(offer) }
+    if @ledger.has_handover(offer.giver, offer.receiver) { fail :in_confirmed_swap(offer) }
+  }
+
+  for offer in offers { @terms.values.swap_remove((offer.giver, offer.receiver)) }
+}
+
+spec fn is_promised(offer: Handover, ledger: Ledger) -> Bool {
+  swap = ledger.booking_of(offer.giver)?.swap else return false
+  any at in 0..swap.giver_count() {
+    swap.people[at] == offer.giver
+      and (swap.people.get(at + 1) else swap.people[0]) == offer.receiver
+  }
 }
 
 // Fixes a swap, so that every later plan has it. It needn't come from a plan, and confirming it

@@ -1,7 +1,7 @@
 // Markets whose offers and donors change.
 
-import swaps { BadOffer, Market, Offer, UnknownPerson, WithdrawnPerson }
-import ./shorthand { best, chain, circle, offers, people }
+import swaps { BadOffer, Handover, Market, Offer, UnknownPerson, WithdrawnPerson }
+import ./shorthand { best, chain, circle, handovers, offers, people }
 
 test "offers and donors are listed once each, in byte order" {
   market = Market.new(offers("ba2 ac0 ab3 Ba aB ab3"), 3, people("édDd"))
@@ -63,4 +63,50 @@ test "whoever joins can withdraw" {
   market.add_offers(offers("ab ab"))
   market.add_donor("d")
   expect market.withdraw(each("a", "b", "d")) succeeds
+}
+
+test "offers are taken back together or not at all" {
+  var market = Market.new(offers("ab3 ba1 bc2 cd1 dc1"), 3)
+  market.confirm(circle("ab"))
+  expect market.take_back(handovers("cd ba")) fails :in_confirmed_swap(Handover {
+    giver: "b",
+    receiver: "a",
+  })
+
+  market.take_back([])
+  expect market.plan() == best([circle("ab"), circle("cd")], 6)
+
+  market.take_back(handovers("bc cd dc cd"))
+  expect market.plan() == best([circle("ab")], 4)
+  expect market.take_back(handovers(each("cd", "cd ab"))) fails :not_standing(Handover {
+    giver: "c",
+    receiver: "d",
+  })
+
+  expect market.withdraw("d") succeeds
+}
+
+test "a chain holds only the offers that it uses, and lets go of those past a cut" {
+  var market = Market.new(offers("da ab bc ce ed ad db"), 5, ["d"])
+  market.confirm(chain("dabce"))
+  market.take_back(handovers("ed db"))
+  expect market.take_back(handovers(each("da", "ab", "bc", "ce"))) fails :in_confirmed_swap(_)
+
+  market.withdraw("b")
+  market.take_back(handovers("ce ad"))
+  expect market.take_back(handovers("da")) fails :in_confirmed_swap(_)
+}
+
+test "a new donor who is in a confirmed swap starts no chain until they're released" {
+  var market = Market.new(offers("ab1 ba1 bc9"), 3)
+  market.confirm(circle("ab"))
+  market.add_donor("b")
+  expect market.candidates() == [] and market.plan() == best([circle("ab")], 2)
+
+  market.withdraw("a")
+  expect market.plan() == best([chain("bc")], 9)
+  expect market.take_back(handovers("ab")) fails :not_standing(Handover {
+    giver: "a",
+    receiver: "b",
+  })
 }

@@ -1,7 +1,7 @@
 // Markets that are too large for the model, and that the search should still do well on.
 
 import random
-import swaps { Market, Offer, Swap }
+import swaps { Handover, Market, Offer, Swap }
 import ./shorthand
 
 test "many separate groups are each searched by themselves" {
@@ -109,4 +109,19 @@ test "a very long chain can be confirmed twice, cut and continued" {
   plan = market.plan(budget: 10_000)
   expect plan.value == size - 1 and plan.quality is :best
   market.confirm(plan.swaps[0])
+}
+
+test "taking back an offer doesn't read the whole of its giver's swap" {
+  size = 100_000
+  var market = Market.new([], size, ["0"])
+  for n in 1..size {
+    market.add_offers([
+      Offer { giver: "{n - 1}", receiver: "{n}" },
+      Offer { giver: "{n}", receiver: "0" },
+    ])
+  }
+
+  market.confirm(Swap.chain(List.filled_by(size, n => "{n}")))
+  for n in 1..size { market.take_back([Handover { giver: "{n}", receiver: "0" }]) }
+  expect market.offers().size == size - 1
 }

@@ -1,10 +1,19 @@
-import swaps { BadOffer, Offer, OutOfBudget, Refusal, UnknownPerson, WithdrawnPerson }
+import swaps {
+  BadOffer, CantTakeBack, Handover, Offer, OutOfBudget, Refusal, UnknownPerson, WithdrawnPerson,
+}
 
 test "a bad offer's message names its people" {
   to_self: BadOffer = :to_self(Offer { giver: "Ann", receiver: "Ann" })
   conflicting: BadOffer = :conflicting_value(Offer { giver: "Ann", receiver: "Bo" })
   expect "{to_self}" == "Ann has an offer to themselves"
   expect "{conflicting}" == "the offer from Ann to Bo has two values"
+}
+
+test "so does the message for an offer that can't be taken back" {
+  offer = Handover { giver: "Ann", receiver: "Bo" }
+  expect "{CantTakeBack.not_standing(offer)}" == "no offer stands from Ann to Bo"
+  expect "{CantTakeBack.in_confirmed_swap(offer)}"
+    == "a confirmed swap uses the offer from Ann to Bo"
 }
 
 fn message(refusal: Refusal) -> Text { "{refusal}" }

@@ -1,6 +1,6 @@
 // Short ways to write markets in which each person's name is one letter.
 
-import swaps { Offer, Plan, Swap }
+import swaps { Handover, Offer, Plan, Swap }
 
 pub fn people(letters: Str) -> List<Text> { letters.char_list().map(letter => "{letter}") }
 
@@ -14,6 +14,10 @@ pub fn offers(words: Str) -> List<Offer> {
     value = if word.size == 2 { 1 } else { word[2..].to_int() else panic("not a value") }
     Offer { giver: word[..1], receiver: word[1..2], value: u32(value) }
   })
+}
+
+pub fn handovers(words: Str) -> List<Handover> {
+  offers(words).map(offer => Handover { giver: offer.giver, receiver: offer.receiver })
 }
 
 pub fn best(swaps: [Swap], value: Int) -> Plan { Plan { swaps, value, quality: :best } }
