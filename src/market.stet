@@ -7,6 +7,7 @@ import ./plan { Plan, are_separate, follows_the_rules, keeps_all }
 import ./planner { budget_ran_out, propose, quality_is_true, search_finished }
 import ./pool { Pool }
 import ./relaxation { Relaxation }
+import ./roster { Roster }
 import ./search { Search }
 import ./swap { Handover, Swap }
 import ./terms {
@@ -15,7 +16,9 @@ import ./terms {
 
 part proofs/market
 
-pub type Market { terms: Terms, people: Set<Text>, ledger: Ledger }
+// `people` has two mentions for each of `terms.values`, in the same order: its giver and its
+// receiver.
+pub type Market { terms: Terms, people: Roster, ledger: Ledger }
   // Whoever withdraws, each swap that's still confirmed can take place.
   claim every person: Text {
     if @ledger.booking_of(person) is some(booking) { @terms.allows(booking.swap) }
@@ -95,10 +98,11 @@ pub fn Market.new(
   }
 
   terms = Terms.new(offers, donors, longest_circle, longest_chain else longest_circle)
-  var people = Set.of(donors)
-  for offer in offers {
-    people.add(offer.giver)
-    people.add(offer.receiver)
+  var people = Roster.new()
+  for donor in donors { people.add(donor) }
+  for (giver, receiver), _ in terms.values {
+    people.push_mention(giver)
+    people.push_mention(receiver)
   }
 
   Market { terms, people, ledger: Ledger.new() }
@@ -251,9 +255,10 @@ pub fn Market.add_offers(edit self, offers: [Offer]) fails BadOffer | WithdrawnP
   }
 
   for (giver, receiver), value in values {
-    @terms.values[(giver, receiver)] = value
-    @people.add(giver)
-    @people.add(receiver)
+    if @terms.values.put((giver, receiver), value) is none {
+      @people.push_mention(giver)
+      @people.push_mention(receiver)
+    }
   }
 }
 
@@ -307,7 +312,16 @@ pub fn Market.take_back(edit self, offers: [Handover]) fails CantTakeBack {
     if @ledger.has_handover(offer.giver, offer.receiver) { fail :in_confirmed_swap(offer) }
   }
 
-  for offer in offers { @terms.values.swap_remove((offer.giver, offer.receiver)) }
+  for offer in offers {
+    if @terms.values.position((offer.giver, offer.receiver)) is some(at) { @remove_offer(at) }
+  }
+}
+
+// The last offer moves into the gap, and so do its two mentions.
+fn Market.remove_offer(edit self, at: Size) {
+  @terms.values.swap_remove(@terms.values.key_at(at))
+  @people.swap_remove_mention(2 * at + 1)
+  @people.swap_remove_mention(2 * at)
 }
 
 spec fn is_promised(offer: Handover, ledger: Ledger) -> Bool {
