@@ -10,9 +10,11 @@ import ./src/swap
 import ./src/terms
 
 pub type Market = market.Market
+pub type DoneSwap = market.DoneSwap
 pub type UnknownPerson = market.UnknownPerson
 pub type WithdrawnPerson = market.WithdrawnPerson
 pub type CantTakeBack = market.CantTakeBack
+pub type NotConfirmed = market.NotConfirmed
 pub type Offer = terms.Offer
 pub type BadOffer = terms.BadOffer
 pub type Refusal = terms.Refusal

@@ -18,7 +18,7 @@ part proofs/market
 
 // `people` has two mentions for each of `terms.values`, in the same order: its giver and its
 // receiver.
-pub type Market { terms: Terms, people: Roster, ledger: Ledger }
+pub type Market { terms: Terms, people: Roster, ledger: Ledger, history: List<DoneSwap> }
   // Whoever withdraws, each swap that's still confirmed can take place.
   claim every person: Text {
     if @ledger.booking_of(person) is some(booking) { @terms.allows(booking.swap) }
@@ -32,19 +32,30 @@ pub type Market { terms: Terms, people: Roster, ledger: Ledger }
   claim every method {
     every person in old @terms.withdrawn { @terms.withdrawn.has(person) }
   }
-  // No call breaks a confirmed swap whose people all remain.
+  // No call breaks a confirmed swap whose people all remain. It stays until it's recorded as done.
   claim every method {
     every person: Text {
       if (old @ledger).booking_of(person) is some(booking)
           and (every other in booking.swap.people { not @terms.withdrawn.has(other) }) {
-        @ledger.booking_of(person) is some(now) and booking.is_kept_by(now.swap)
+        (@ledger.booking_of(person) is some(now) and booking.is_kept_by(now.swap))
+          or (@history.get(old @history.size) is some(done) and done.swap == booking.swap)
       }
     }
+  }
+  // Nothing changes a done swap's record.
+  claim every method { (old @history).is_prefix_of(@history) }
+  claim every method except [mark_done] { identical(@history, old @history) }
+  // An offer that has ended comes back only by being added again.
+  claim every method except [add_offers] {
+    every pair, value in @terms.values { (old @terms.values).get(pair) == value }
   }
   // A refused change leaves the market exactly as it was.
   claim every method {
     if fails { identical(self, old self) }
   }
+
+// `value` is what the swap was worth when it was marked as done.
+pub data DoneSwap { swap: Swap, value: Int }
 
 pub data UnknownPerson { name: Text }
 
@@ -68,6 +79,12 @@ CantTakeBack is Shown {
         "a confirmed swap uses the offer from {offer.giver} to {offer.receiver}"
     }
   }
+}
+
+pub data NotConfirmed { swap: Swap }
+
+NotConfirmed is Shown {
+  fn text(self) -> Text { "{@swap} isn't confirmed as it's written" }
 }
 
 // Both limits count people, including a chain's donor. Chains have the same limit as circles unless
@@ -94,7 +111,9 @@ pub fn Market.new(
   }
 
   claim if succeeds {
-    result.terms.withdrawn.is_empty() and result.ledger.bookings.is_empty()
+    result.terms.withdrawn.is_empty()
+      and result.ledger.bookings.is_empty()
+      and result.history.is_empty()
   }
 
   terms = Terms.new(offers, donors, longest_circle, longest_chain else longest_circle)
@@ -105,7 +124,7 @@ pub fn Market.new(
     people.push_mention(receiver)
   }
 
-  Market { terms, people, ledger: Ledger.new() }
+  Market { terms, people, ledger: Ledger.new(), history: [] }
 }
 
 // Searches for the most valuable plan that keeps the confirmed swaps. If the budget runs out, it
@@ -215,6 +234,13 @@ pub fn Market.confirmed_for(self, person: Str) -> read Swap? {
   claim result == @ledger.booking_of(person)?.swap
 
   (try @ledger.booking_of(person)).swap
+}
+
+// Lists the swaps that were marked as done, oldest first.
+pub fn Market.done(self) -> List<DoneSwap> {
+  claim result == @history
+
+  @history
 }
 
 // Adds all of the offers, or none. One that already stands takes the new value, even in a confirmed
@@ -376,6 +402,53 @@ pub fn Market.confirm(edit self, swap: Swap) fails Refusal {
   if @ledger.first_clash(swap) is some(person) { fail :takes_part_twice(person) }
 
   @ledger.book(Booking { swap })
+}
+
+// Records that a confirmed swap's items have changed hands. Its people's offers all end, and none
+// of them is a donor any longer.
+pub fn Market.mark_done(edit self, swap: Swap) fails NotConfirmed {
+  claim succeeds == any person in swap.people { (old self).confirmed_for(person) == swap }
+  claim if fails refusal { refusal.swap == swap }
+  claim if succeeds {
+    @history.size == old @history.size + 1
+      and @history.last() is some(done)
+      and done.swap == swap
+      and done.value == (old @terms).worth(swap)
+  }
+
+  // Its people start afresh, and everyone else is left as they were.
+  claim if succeeds {
+    every person: Text {
+      if swap.people.has(person) {
+        @ledger.booking_of(person) is none and not @terms.donors.has(person)
+      } else {
+        @ledger.booking_of(person) == (old @ledger).booking_of(person)
+          and @terms.donors.has(person) == (old @terms.donors).has(person)
+      }
+    }
+  }
+
+  claim if succeeds {
+    every pair: (Text, Text) {
+      @terms.values.has(pair)
+        == ((old @terms.values).has(pair)
+          and not swap.people.has(pair.0)
+          and not swap.people.has(pair.1))
+    }
+  }
+
+  claim identical(@terms, Terms { ..old @terms, values: @terms.values, donors: @terms.donors })
+
+  first = swap.people.first() else fail NotConfirmed { swap }
+  if @confirmed_for(first) != swap { fail NotConfirmed { swap } }
+
+  value = @value_of(swap) else panic("a confirmed swap uses only offers")
+  @history.push(DoneSwap { swap, value })
+  _ = @ledger.release(first)
+  for person in swap.people {
+    @terms.donors.swap_remove(person)
+    while @people.find_mention(person) is some(mention) { @remove_offer(mention / 2) }
+  }
 }
 
 // Takes a person out of every later plan. If they were in a confirmed circle, it's released. If

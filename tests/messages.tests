@@ -1,5 +1,6 @@
 import swaps {
-  BadOffer, CantTakeBack, Handover, Offer, OutOfBudget, Refusal, UnknownPerson, WithdrawnPerson,
+  BadOffer, CantTakeBack, Handover, NotConfirmed, Offer, OutOfBudget, Refusal, Swap, UnknownPerson,
+  WithdrawnPerson,
 }
 
 test "a bad offer's message names its people" {
@@ -29,4 +30,8 @@ test message {
 
 expect "{UnknownPerson { name: "Ann" }}" == "Ann is in no offer, and isn't a donor"
 expect "{WithdrawnPerson { name: "Ann" }}" == "Ann has withdrawn"
+
+expect "{NotConfirmed { swap: Swap.chain(["Dee", "Ann"]) }}"
+  == "Dee -> Ann isn't confirmed as it's written"
+
 expect "{OutOfBudget {}}" == "the budget ran out"

@@ -1,0 +1,73 @@
+import swaps { DoneSwap, Market, NotConfirmed, Swap }
+import ./shorthand { best, chain, circle, offers, people }
+
+fn done(swap: Swap, value: Int) -> DoneSwap { DoneSwap { swap, value } }
+
+test "a done swap outlasts a withdrawal, and its people come back only by new offers" {
+  var market = Market.new(offers("ab3 ba4 bc1 cb1"), 3)
+  expect market.mark_done(circle("ab")) fails NotConfirmed { .. }
+  market.confirm(circle("ab"))
+  market.add_offers(offers("ab5"))
+  expect market.confirmed() == [circle("ab")] and market.plan() == best([circle("ab")], 9)
+
+  market.mark_done(circle("ab"))
+  expect market.mark_done(circle("ab")) fails NotConfirmed { .. }
+  market.withdraw("a")
+  expect market.confirmed() == [] and market.offers() == [] and market.plan() == best([], 0)
+
+  market.add_offers(offers("bc2"))
+  expect market.plan() == best([], 0)
+  market.add_offers(offers("cb6"))
+  expect market.plan() == best([circle("bc")], 8)
+  market.confirm(circle("bc"))
+  market.mark_done(circle("bc"))
+  expect market.done() == [done(circle("ab"), 9), done(circle("bc"), 8)]
+}
+
+test "the same swap can be done again once it's offered again" {
+  var market = Market.new(offers("ab1 ba1"), 3)
+  market.confirm(circle("ab"))
+  market.mark_done(circle("ab"))
+  expect market.confirm(circle("ab")) fails :not_offered("a", "b")
+
+  market.add_offers(offers("ab2 ba3"))
+  market.confirm(circle("ab"))
+  market.mark_done(circle("ab"))
+  expect market.done() == [done(circle("ab"), 2), done(circle("ab"), 5)]
+}
+
+test "a new offer continues only a cut chain, which can be done as it stands" {
+  var market = Market.new(offers("da2 ab2 df1"), 3, ["d"], 4)
+  market.confirm(chain("dab"))
+  market.add_offers(offers("bc5"))
+  expect market.plan() == best([chain("dab")], 4)
+  market.withdraw("b")
+  market.add_offers(offers("ac3"))
+  expect market.plan() == best([chain("dac")], 5)
+
+  expect market.mark_done(chain(each("dac", "dab"))) fails NotConfirmed { .. }
+  market.mark_done(chain("da"))
+  expect market.done() == [done(chain("da"), 2)]
+  expect market.offers() == [] and market.donors() == []
+
+  market.add_offers(offers("df1"))
+  expect market.plan() == best([], 0)
+  market.add_donor("d")
+  expect market.plan() == best([chain("df")], 1)
+}
+
+test "a swap is marked only as it's confirmed" {
+  var market = Market.new(offers("ab ba"), 3, ["a"])
+  market.confirm(circle("ab"))
+  other = each(circle("ba"), chain("ab"), circle("a"), circle(""), circle("xy"))
+  expect market.mark_done(other) fails NotConfirmed { .. }
+  expect market.confirmed() == [circle("ab")] and market.done() == []
+}
+
+test "marking ends every offer and donor among the swap's people, and no others" {
+  var market = Market.new(offers("xa xa ab ba bx xy yx yb"), 3, people("bx"))
+  for swap in [circle("ab"), circle("xy")] { market.confirm(swap) }
+  market.mark_done(circle("ab"))
+  expect market.offers() == offers("xy yx") and market.donors() == ["x"]
+  expect market.confirmed() == [circle("xy")]
+}
