@@ -1,0 +1,165 @@
+// Makes random calls on a market and on a plain model of it, and compares them after each one.
+
+import random
+import swaps { DoneSwap, Handover, Market, Offer, Swap }
+import ./model { Model, Promise, after_withdrawal, handovers_of, random_model }
+
+// `now` has only the offers that stand. Each change returns whether it was accepted.
+data Board {
+  now: Model,
+  known: List<Text>,
+  gone: List<Text> = [],
+  promises: List<Promise> = [],
+  done: List<DoneSwap> = [],
+}
+
+fn names_in(offers: [Offer]) -> List<Text> {
+  offers.map(offer => offer.giver) + offers.map(offer => offer.receiver)
+}
+
+fn handover_of(offer: Offer) -> Handover {
+  Handover { giver: offer.giver, receiver: offer.receiver }
+}
+
+fn Board.add_offers(edit self, offers: [Offer]) -> Bool {
+  if names_in(offers).any(person => @gone.has(person)) { return false }
+  for a in offers {
+    if a.giver == a.receiver { return false }
+    if offers.any(b => handover_of(a) == handover_of(b) and a.value != b.value) { return false }
+  }
+
+  for offer in offers {
+    @now.offers.retain(other => handover_of(other) != handover_of(offer))
+    @now.offers.push(offer)
+  }
+
+  @known += names_in(offers)
+  true
+}
+
+fn Board.add_donor(edit self, person: Text) -> Bool {
+  if @gone.has(person) { return false }
+
+  @now.donors.push_unique(person)
+  @known.push(person)
+  true
+}
+
+fn Board.take_back(edit self, named: [Handover]) -> Bool {
+  standing = @now.offers.map(handover_of)
+  used = @promises.flat_map(promise => handovers_of(promise.swap))
+  if named.any(offer => not standing.has(offer) or used.has((offer.giver, offer.receiver))) {
+    return false
+  }
+
+  @now.offers.retain(offer => not named.has(handover_of(offer)))
+  true
+}
+
+fn Board.confirm(edit self, swap: Swap) -> Bool {
+  if not @now.open_swaps(@promises, @gone).has(swap) { return false }
+
+  @promises.retain(promise => not promise.is_met_by(swap))
+  @promises.push(Promise { swap, is_cut: false })
+  true
+}
+
+fn Board.mark_done(edit self, swap: Swap) -> Bool {
+  if not @promises.any(promise => promise.swap == swap) { return false }
+
+  @done.push(DoneSwap { swap, value: @now.worth(swap) })
+  @promises.retain(promise => promise.swap != swap)
+  for person in swap.people { @clear(person) }
+  true
+}
+
+fn Board.withdraw(edit self, person: Text) -> Bool {
+  if not @known.has(person) { return false }
+
+  @gone.push_unique(person)
+  @promises = @promises.filter_map(promise => after_withdrawal(promise, person))
+  @clear(person)
+  true
+}
+
+fn Board.clear(edit self, person: Text) {
+  @now.offers.retain(offer => offer.giver != person and offer.receiver != person)
+  @now.donors.retain(donor => donor != person)
+}
+
+fn expect_outcome<E>(is_accepted: Bool, edit market: Market, change: fn(edit Market) fails E) {
+  before = copy market
+  change(edit market) catch _ {
+    expect not is_accepted
+    expect market.plan() == before.plan() and market.confirmed() == before.confirmed()
+    return
+  }
+
+  expect is_accepted
+}
+
+fn change_both(edit market: Market, edit board: Board, edit rng: random.Rng) {
+  people = copy board.now.people
+  person = people[rng.below(people.size)]
+  offers = List.filled_by(rng.below(4), _ => Offer {
+    giver: people[rng.below(people.size)],
+    receiver: people[rng.below(people.size)],
+    value: u32(rng.below(9)),
+  })
+
+  promised = rng.choice(board.promises.map(promise => promise.swap)) else Swap.chain([person])
+  swap = rng.choice(board.now.all_swaps() + board.done.map(done => done.swap)) else promised
+  match rng.below(20) {
+    0..=6 =>
+      expect_outcome(board.add_offers(offers), edit market, (edit real) => real.add_offers(offers))
+    7..=8 =>
+      expect_outcome(board.add_donor(person), edit market, (edit real) => real.add_donor(person))
+    9..=11 => {
+      choices = board.now.offers + offers
+      named = List.filled_by(offers.size, _ => handover_of(choices[rng.below(choices.size)]))
+      expect_outcome(board.take_back(named), edit market, (edit real) => real.take_back(named))
+    }
+    12..=15 => expect_outcome(board.confirm(swap), edit market, (edit real) => real.confirm(swap))
+    16..=18 => {
+      marked = if rng.chance(0.6) { promised } else { swap }
+      expect_outcome(board.mark_done(marked), edit market, (edit real) => real.mark_done(marked))
+    }
+    else => {
+      // The third person is the first whose withdrawal leaves a cut chain.
+      leaver = promised.people.get(2) else person
+      expect_outcome(board.withdraw(leaver), edit market, (edit real) => real.withdraw(leaver))
+    }
+  }
+}
+
+fn expect_same(market: Market, board: Board, budget: Size) {
+  expect market.offers() == board.now.offers.sorted_by(offer => "{offer.giver} {offer.receiver}")
+  expect market.donors() == board.now.donors.sorted() and market.done() == board.done
+  promised = board.promises.map(promise => promise.swap)
+  expect Set.of(market.confirmed()) == Set.of(promised)
+
+  new_swaps = board.now.open_swaps(board.promises, board.gone).filter(swap => {
+    not promised.has(swap) and (swap.kind is :chain or swap.people[0] == swap.people.sorted()[0])
+  })
+
+  listed = market.candidates()
+  expect listed.size == new_swaps.size and Set.of(listed) == Set.of(new_swaps)
+
+  best = board.now.best_value(board.promises, board.gone) else panic("adding nothing is a plan")
+  plan = market.plan()
+  expect plan.quality is :best and plan.value == best
+  if market.plan(budget).quality is :unfinished(ceiling) {
+    expect best <= ceiling <= board.now.offers.sum(offer => Int(offer.value))
+  }
+}
+
+test "through any series of changes, a market agrees with the model" (seed: u32) {
+  var rng = random.new(seed)
+  now = random_model(edit rng, 6, 0.25)
+  var market = Market.new(now.offers, now.longest_circle, now.donors, now.longest_chain)
+  var board = Board { now, known: names_in(now.offers) + now.donors }
+  for _ in 0..50 {
+    change_both(edit market, edit board, edit rng)
+    expect_same(market, board, rng.below(2000))
+  }
+}
