@@ -3,6 +3,7 @@
 import ./budget { Budget, OutOfBudget, default_budget, needed_more_than, steps_paid }
 import ./ledger { Booking, Ledger }
 import ./listing { list_candidates, steps_per_member }
+import ./offer_edits { are_in_step, remove_offer, remove_offers_of, set_offer }
 import ./plan { Plan, are_separate, follows_the_rules, keeps_all }
 import ./planner { budget_ran_out, propose, quality_is_true, search_finished }
 import ./pool { Pool }
@@ -16,9 +17,8 @@ import ./terms {
 
 part proofs/market
 
-// `people` has two mentions for each of `terms.values`, in the same order: its giver and its
-// receiver.
 pub type Market { terms: Terms, people: Roster, ledger: Ledger, history: List<DoneSwap> }
+  claim are_in_step(@terms.values, @people, @terms.values.size)
   // Whoever withdraws, each swap that's still confirmed can take place.
   claim every person: Text {
     if @ledger.booking_of(person) is some(booking) { @terms.allows(booking.swap) }
@@ -28,6 +28,9 @@ pub type Market { terms: Terms, people: Roster, ledger: Ledger, history: List<Do
     every person: Text {
       if (old @people).has(person) { @people.has(person) }
     }
+  }
+  claim every method except [add_offers, add_donor] {
+    every person: Text { @people.has(person) == (old @people).has(person) }
   }
   claim every method {
     every person in old @terms.withdrawn { @terms.withdrawn.has(person) }
@@ -118,8 +121,23 @@ pub fn Market.new(
 
   terms = Terms.new(offers, donors, longest_circle, longest_chain else longest_circle)
   var people = Roster.new()
-  for donor in donors { people.add(donor) }
+  for at, donor in donors {
+    invariant people.mention_count() == 0
+    invariant every person: Text { people.has(person) == donors[..at].has(person) }
+
+    people.add(donor)
+  }
+
+  spec var count = 0
   for (giver, receiver), _ in terms.values {
+    invariant count + _rest.size() == terms.values.size
+    invariant are_in_step(terms.values, people, count)
+    invariant every donor in donors { people.has(donor) }
+    invariant every person: Text {
+      if people.has(person) { donors.has(person) or is_named_in(person, offers) }
+    }
+
+    spec count += 1
     people.push_mention(giver)
     people.push_mention(receiver)
   }
@@ -274,17 +292,23 @@ pub fn Market.add_offers(edit self, offers: [Offer]) fails BadOffer | WithdrawnP
   claim identical(@terms, Terms { ..old @terms, values: @terms.values })
   claim identical(@ledger, old @ledger)
 
-  values = values_of(offers)
+  _ = values_of(offers)  // This refuses what `Market.new` would.
   for offer in offers {
     if @terms.withdrawn.has(offer.giver) { fail WithdrawnPerson { name: offer.giver } }
     if @terms.withdrawn.has(offer.receiver) { fail WithdrawnPerson { name: offer.receiver } }
   }
 
-  for (giver, receiver), value in values {
-    if @terms.values.put((giver, receiver), value) is none {
-      @people.push_mention(giver)
-      @people.push_mention(receiver)
+  for count, offer in offers {
+    invariant are_in_step(@terms.values, @people, @terms.values.size)
+    invariant every other in offers[..count] {
+      @terms.values.get((other.giver, other.receiver)) == other.value
     }
+
+    invariant every person: Text {
+      @people.has(person) == ((old @people).has(person) or is_named_in(person, offers[..count]))
+    }
+
+    set_offer(edit @terms.values, edit @people, offer)
   }
 }
 
@@ -311,13 +335,15 @@ pub fn Market.add_donor(edit self, person: Str) fails WithdrawnPerson {
 // Takes back all of the offers, or none. Naming one twice is harmless.
 pub fn Market.take_back(edit self, offers: [Handover]) fails CantTakeBack {
   claim succeeds == every offer in offers {
-    (old @terms).stands(offer.giver, offer.receiver) and not is_promised(offer, @ledger)
+    (old @terms).stands(offer.giver, offer.receiver)
+      and not is_promised(offer.giver, offer.receiver, @ledger)
   }
 
   claim if fails refusal {
     match refusal {
       :not_standing(offer) => offers.has(offer) and not @terms.stands(offer.giver, offer.receiver)
-      :in_confirmed_swap(offer) => offers.has(offer) and is_promised(offer, @ledger)
+      :in_confirmed_swap(offer) =>
+        offers.has(offer) and is_promised(offer.giver, offer.receiver, @ledger)
     }
   }
 
@@ -338,23 +364,28 @@ pub fn Market.take_back(edit self, offers: [Handover]) fails CantTakeBack {
     if @ledger.has_handover(offer.giver, offer.receiver) { fail :in_confirmed_swap(offer) }
   }
 
-  for offer in offers {
-    if @terms.values.position((offer.giver, offer.receiver)) is some(at) { @remove_offer(at) }
+  for count, offer in offers {
+    invariant are_in_step(@terms.values, @people, @terms.values.size)
+    invariant every person: Text { @people.has(person) == (old @people).has(person) }
+    invariant every pair: (Text, Text) {
+      @terms.values.get(pair)
+        == if offers[..count].any(other => pair == (other.giver, other.receiver)) {
+          none
+        } else {
+          (old @terms.values).get(pair)
+        }
+    }
+
+    if @terms.values.position((offer.giver, offer.receiver)) is some(at) {
+      remove_offer(edit @terms.values, edit @people, at)
+    }
   }
 }
 
-// The last offer moves into the gap, and so do its two mentions.
-fn Market.remove_offer(edit self, at: Size) {
-  @terms.values.swap_remove(@terms.values.key_at(at))
-  @people.swap_remove_mention(2 * at + 1)
-  @people.swap_remove_mention(2 * at)
-}
-
-spec fn is_promised(offer: Handover, ledger: Ledger) -> Bool {
-  swap = ledger.booking_of(offer.giver)?.swap else return false
+spec fn is_promised(giver: Str, receiver: Str, ledger: Ledger) -> Bool {
+  swap = ledger.booking_of(giver)?.swap else return false
   any at in 0..swap.giver_count() {
-    swap.people[at] == offer.giver
-      and (swap.people.get(at + 1) else swap.people[0]) == offer.receiver
+    swap.people[at] == giver and (swap.people.get(at + 1) else swap.people[0]) == receiver
   }
 }
 
@@ -445,9 +476,25 @@ pub fn Market.mark_done(edit self, swap: Swap) fails NotConfirmed {
   value = @value_of(swap) else panic("a confirmed swap uses only offers")
   @history.push(DoneSwap { swap, value })
   _ = @ledger.release(first)
-  for person in swap.people {
+  for count, person in swap.people {
+    invariant are_in_step(@terms.values, @people, @terms.values.size)
+    invariant every other: Text { @people.has(other) == (old @people).has(other) }
+    invariant every other: Text {
+      @terms.donors.has(other)
+        == ((old @terms.donors).has(other) and not swap.people[..count].has(other))
+    }
+
+    invariant every pair: (Text, Text) {
+      @terms.values.get(pair)
+        == if swap.people[..count].has(pair.0) or swap.people[..count].has(pair.1) {
+          none
+        } else {
+          (old @terms.values).get(pair)
+        }
+    }
+
     @terms.donors.swap_remove(person)
-    while @people.find_mention(person) is some(mention) { @remove_offer(mention / 2) }
+    remove_offers_of(edit @terms.values, edit @people, person)
   }
 }
 
