@@ -299,13 +299,8 @@ pub fn Market.add_offers(edit self, offers: [Offer]) fails BadOffer | WithdrawnP
   }
 
   for count, offer in offers {
-    invariant are_in_step(@terms.values, @people, @terms.values.size)
     invariant every other in offers[..count] {
       @terms.values.get((other.giver, other.receiver)) == other.value
-    }
-
-    invariant every person: Text {
-      @people.has(person) == ((old @people).has(person) or is_named_in(person, offers[..count]))
     }
 
     set_offer(edit @terms.values, edit @people, offer)

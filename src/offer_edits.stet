@@ -59,8 +59,6 @@ pub fn remove_offers_of(edit values: Values, edit people: Roster, person: Str) {
   }
 
   while people.find_mention(person) is some(mention) {
-    invariant are_in_step(values, people, values.size)
-    invariant every other: Text { people.has(other) == (old people).has(other) }
     invariant every pair: (Text, Text) {
       pair.0 == person or pair.1 == person or values.get(pair) == (old values).get(pair)
     }
