@@ -2,7 +2,8 @@
 People who trade shifts, books or time slots rarely want exactly each other's, but a circle of three
 or four may work. Tell this package whose item suits whom, and it picks the most valuable set of
 short circles, and of chains that a donor starts, in which nobody appears twice. If someone
-withdraws, it replans around the swaps that are already confirmed.
+withdraws, it replans around the swaps that are already confirmed. A market can keep running as offers
+come and go, and as swaps are done.
 
 Add it to your program with `stet add DIR local/swaps`, where DIR is this folder.
 
@@ -35,14 +36,23 @@ demo/main.stet is a longer example, which `stet build demo/main.stet -o tmp/demo
 | `Market.new(offers, longest_circle, donors, longest_chain)` | Both limits count people, including a chain's donor, and the chain's defaults to the circle's. It refuses an offer to oneself, or one that's given two values. |
 | `plan(budget)` | Returns the `swaps` (with the confirmed ones), their total `value`, and a `quality`. That's `:best` if the search finished. Otherwise it's `:unfinished(ceiling)`, and no plan is worth more than the ceiling. |
 | `candidates(budget)` | Lists every new swap that's possible now, or fails with `OutOfBudget`. |
-| `confirm(swap)` | Keeps a swap in every later plan, or fails with a `Refusal` that says why not. |
+| `confirm(swap)` | Keeps a swap in every later plan until it's done, or fails with a `Refusal` that says why not. |
 | `withdraw(person)` | Takes someone out for good, or fails with `UnknownPerson`. Their circle is released. Their chain keeps the handovers before them, and the next plan may continue it. |
+| `add_offers(offers)` | Adds offers, and any new people in them. An offer that stands takes the new value. It fails with a `BadOffer`, as `Market.new` does, or with `WithdrawnPerson`. |
+| `add_donor(person)` | Makes a new or known person a donor, or fails with `WithdrawnPerson`. |
+| `take_back(offers)` | Ends offers, each named by a `Handover { giver, receiver }`. It fails with a `CantTakeBack`, which is `:not_standing` or `:in_confirmed_swap`. |
+| `mark_done(swap)` | Records that a swap has taken place, and takes it out of the confirmed swaps and later plans. Its people's offers all end, and they stop being donors, but they may come back. It fails with `NotConfirmed` unless the swap is written exactly as it's confirmed now. |
 | `confirmed()`, `confirmed_for(person)` | Return what's confirmed now. |
+| `done()` | Lists each `DoneSwap`, oldest first: the `swap`, and its `value` when it was marked. |
+| `offers()`, `donors()` | List the offers that stand, by giver and then receiver, and the donors. Both are in byte order, and leave out people who have withdrawn. |
 | `value_of(swap)` | Adds up the offers that a swap uses. |
 | `swap.handovers()` | Lists who gives to whom. |
 
-The package does no input or output. To restore a market, make it again and repeat its confirmations
-and withdrawals in order.
+A refused call changes nothing, even if the rest of its list was good. A change's time depends on the
+offers and people that it touches, and not on the market's size, except when a full table has to grow.
+Adding 200,000 offers one at a time, and then confirming and marking 10,000 swaps, takes under 0.3 s.
+
+The package does no input or output. To restore a market, make it again and repeat its changes in order.
 
 ## The budget
 A budget counts steps and not time, so a call always gives the same answer. The default is a billion
@@ -80,14 +90,21 @@ checks are proved to let through only plans in which:
 **Proved of a market:**
 - `Market.new` refuses offers exactly when one is to its own giver or has two values.
 - `confirm` accepts a swap exactly when it follows the first three rules above and breaks no confirmed
-  swap. Everyone outside the swap is left as they were, and a refusal changes nothing and gives a true
-  reason.
-- Every donor, and everyone who is in an offer, can always withdraw. Nobody else can, and no call
+  swap. Everyone outside the swap is left as they were.
+- Any change that's refused leaves the market exactly as it was, and gives a true reason.
+- Everyone who has ever been a donor or in an offer can always withdraw. Nobody else can, and no call
   undoes a withdrawal.
 - A withdrawal releases the person's whole circle. In a chain it keeps the handovers before them, and
   releases the people after them and a donor who is left alone. A longer chain can then be confirmed.
   Nobody else's swap changes.
-- No call breaks a confirmed swap whose people all remain.
+- No call breaks a confirmed swap whose people all remain. It stays until it's recorded as done.
+- `add_offers`, `add_donor`, `take_back` and `mark_done` are refused only for the reasons in the table,
+  and always for those. The first three change just the offers or the donor that they name, and no
+  confirmed swap.
+- `mark_done` records the swap with its value at that moment, and no call changes a record. It leaves
+  the swap's people with no confirmed swap and no offer, and not as donors. Other swaps, offers and
+  donors stay. Only `add_offers` brings an offer back, so they're in no later swap without a new one.
+- `offers()` holds exactly the offers that stand, with their values, and `donors()` the donors who remain.
 - `confirmed()` lists each confirmed swap once, and they all follow the rules.
 
 **Proved of a plan:**
@@ -109,12 +126,14 @@ checks are proved to let through only plans in which:
   candidates. Each further attempt, and the filling in at the end, first pays 30 steps for each offer.
 
 **Only tested,** mostly against exhaustive search on small random markets, before and after
-confirmations and withdrawals:
+every kind of change:
 - The candidates are all the permitted swaps, each listed once and with its true value. "No permitted
   plan beats a best one" rests on this.
 - The ceiling is true when the listing was cut short.
 - The search's plans pass the checks.
 - Filling in pays for the offers that it reads, and leaves no swap among the people who are still free
   unless the budget runs out.
+- `offers()` and `donors()` are in byte order, with no repeats.
+- Changes stay fast in a large market, for a person with very many offers, and beside a very long swap.
 
 How much time and memory a step takes is only measured.

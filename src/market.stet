@@ -498,6 +498,7 @@ pub fn Market.mark_done(edit self, swap: Swap) fails NotConfirmed {
 // the chain from there.
 pub fn Market.withdraw(edit self, person: Str) fails UnknownPerson {
   claim succeeds == @people.has(person)
+  claim if fails refusal { refusal.name == person }
   claim if succeeds {
     @terms.withdrawn.has(person) and @confirmed_for(person) is none
   }
