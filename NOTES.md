@@ -1,16 +1,18 @@
 # Notes
 
 ## Open questions about the spec
-- **Should a withdrawn person's offers be forgotten altogether?** They no longer stand, but `value_of`
-  still adds them up, and a plan's further attempts still pay to read them. Forgetting them would free
-  their memory, but would change the answers of programs that only plan, confirm and withdraw.
+- **Should a limit be allowed to drop below a swap that's already confirmed?** The ticket on changing
+  limits names no refusal. But keeping that swap would break rule 3, and releasing or shortening it would
+  break rule 4, so the change is refused. A board that wants only pairs before a holiday has to wait until
+  its longer swaps are done. Letting them run out under their old limit would mean rewording rules 3 and
+  11, and SPEC.md's "No circle or chain exceeds its length limit".
 
 ## Rules that must always hold
 1. Unless I'm a donor, I give only if I also receive.
 2. I take part at most once in a plan, counting the confirmed swaps but not the done ones.
 3. I'm only given an item that suits me, and never in a circle or chain that's longer than its limit.
 4. Once my swap is confirmed, it stays as it is until it's done or one of its own people withdraws. No
-   change of offers or donors breaks it.
+   change of offers, donors or limits breaks it.
 5. Once I've withdrawn, I'm in no plan.
 6. A plan is called best only if the search finished, and then no permitted plan is worth more.
 7. A call never spends more steps than its budget.
@@ -18,12 +20,21 @@
 9. Once my swap is done, nothing changes its record, and I'm in no later swap except by offers that were
    added afterwards.
 10. A refused change leaves the market exactly as it was.
+11. The limits that I read are the ones that my plans go by.
+12. Changing a limit changes no offer, no donor and no record of a done swap.
 
 ## Other rules
 - Names are compared byte for byte, so "Ann" and "ann" are two people.
 - An offer's value is a whole number from 0 to 2^32 - 1, so that totals are exact.
 - A donor may receive, and so be in a circle or another donor's chain instead of starting their own.
 - A limit below 2 isn't an error. It allows no swap of that kind.
+- A limit that a change doesn't give stays as it is, even a chain limit that was first taken from the
+  circle's. Giving neither limit, or the same one again, is harmless.
+- Candidates, plans, ceilings and confirmations go by the limits of the moment, so a swap from an earlier
+  plan may be too long to confirm.
+- A limit can't be set below the length of a confirmed swap of its kind. A cut chain counts as it stands,
+  and a done swap doesn't count. The refusal names one such swap, and neither limit changes.
+- A higher chain limit lets a cut chain go further, but lengthens no other confirmed swap.
 - A listed swap that's worth 0 is planned if all of its people are otherwise free.
 - The same calls in the same order always give the same plan. Which of two equally good plans that is
   can depend on the order of the offers.
@@ -34,6 +45,8 @@
 - A chain that a withdrawal has cut can no longer be continued once it's confirmed again, whether
   longer or as it stands. If only its donor is left, it's released.
 - A withdrawal can't be undone, and repeating one is harmless.
+- A withdrawn person's offers no longer stand, but they aren't forgotten. `value_of` still adds them up,
+  and a plan's further attempts still pay to read them.
 - An offer stands until it's taken back, or one of its two people withdraws or has a swap marked done.
 - Adding an offer that stands changes its value, even in a confirmed swap. A new offer may continue a
   cut chain, but lengthens no other confirmed swap.
