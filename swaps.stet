@@ -11,6 +11,7 @@ import ./src/terms
 
 pub type Market = market.Market
 pub type DoneSwap = market.DoneSwap
+pub type Limits = market.Limits
 pub type UnknownPerson = market.UnknownPerson
 pub type WithdrawnPerson = market.WithdrawnPerson
 pub type CantTakeBack = market.CantTakeBack

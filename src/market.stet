@@ -60,6 +60,13 @@ pub type Market { terms: Terms, people: Roster, ledger: Ledger, history: List<Do
 // `value` is what the swap was worth when it was marked as done.
 pub data DoneSwap { swap: Swap, value: Int }
 
+// Both limits count people, including a chain's donor.
+pub data Limits { longest_circle: Size, longest_chain: Size }
+
+spec fn Limits.admit(self, swap: Swap) -> Bool {
+  swap.people.size <= if swap.kind is :circle { @longest_circle } else { @longest_chain }
+}
+
 pub data UnknownPerson { name: Text }
 
 UnknownPerson is Shown {
@@ -150,6 +157,7 @@ pub fn Market.new(
 // withdrawal.
 pub fn Market.plan(self, budget: Size = default_budget) -> Plan uses nothing {
   claim every swap in result.swaps { @terms.allows(swap) }
+  claim every swap in result.swaps { @limits().admit(swap) }
   claim are_separate(result.swaps)
   claim keeps_all(result.swaps, @ledger)
   claim result.value == result.swaps.sum(swap => @terms.worth(swap))
@@ -233,6 +241,13 @@ pub fn Market.donors(self) -> List<Text> {
   }
 
   @terms.donors.difference(@terms.withdrawn).into_list().sorted()
+}
+
+pub fn Market.limits(self) -> Limits {
+  claim result.longest_circle == @terms.longest_circle
+  claim result.longest_chain == @terms.longest_chain
+
+  Limits { longest_circle: @terms.longest_circle, longest_chain: @terms.longest_chain }
 }
 
 pub fn Market.confirmed(self) -> List<Swap> {
