@@ -16,6 +16,7 @@ pub type UnknownPerson = market.UnknownPerson
 pub type WithdrawnPerson = market.WithdrawnPerson
 pub type CantTakeBack = market.CantTakeBack
 pub type NotConfirmed = market.NotConfirmed
+pub type ConfirmedTooLong = market.ConfirmedTooLong
 pub type Offer = terms.Offer
 pub type BadOffer = terms.BadOffer
 pub type Refusal = terms.Refusal

@@ -1,6 +1,6 @@
 // A set of swaps that have nobody in common.
 
-import ./swap { Swap }
+import ./swap { Kind, Swap }
 
 // An open booking is a chain that may still be continued from its last person.
 pub data Booking { swap: Swap, is_open: Bool = false }
@@ -53,6 +53,15 @@ pub fn Ledger.has_handover(self, giver: Str, receiver: Str) -> Bool {
 }
 
 pub fn Ledger.swaps(self) -> List<Swap> { @bookings.map((_, booking) => booking.swap) }
+
+// One of the swaps of this kind that have more than `limit` people.
+pub fn Ledger.swap_longer_than(self, kind: Kind, limit: Size) -> read Swap? {
+  for _, booking in @bookings {
+    if booking.swap.kind == kind and booking.swap.people.size > limit { return booking.swap }
+  }
+
+  none
+}
 
 // Whether the person has a booking that `swap` would break.
 fn Ledger.clashes(self, person: Str, swap: Swap) -> Bool {

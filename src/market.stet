@@ -52,6 +52,7 @@ pub type Market { terms: Terms, people: Roster, ledger: Ledger, history: List<Do
   claim every method except [add_offers] {
     every pair, value in @terms.values { (old @terms.values).get(pair) == value }
   }
+  claim every method except [set_limits] { @limits() == (old self).limits() }
   // A refused change leaves the market exactly as it was.
   claim every method {
     if fails { identical(self, old self) }
@@ -95,6 +96,15 @@ pub data NotConfirmed { swap: Swap }
 
 NotConfirmed is Shown {
   fn text(self) -> Text { "{@swap} isn't confirmed as it's written" }
+}
+
+// `swap` is confirmed, and has more people than the `limit` that was asked for.
+pub data ConfirmedTooLong { swap: Swap, limit: Size }
+
+ConfirmedTooLong is Shown {
+  fn text(self) -> Text {
+    "{@swap} is confirmed, and is longer than a limit of {@limit}"
+  }
 }
 
 // Both limits count people, including a chain's donor. Chains have the same limit as circles unless
@@ -397,6 +407,43 @@ spec fn is_promised(giver: Str, receiver: Str, ledger: Ledger) -> Bool {
   any at in 0..swap.giver_count() {
     swap.people[at] == giver and (swap.people.get(at + 1) else swap.people[0]) == receiver
   }
+}
+
+// Sets the limits that are given, and leaves any other as it is. If a confirmed swap would be over
+// its new limit, neither changes: that swap could neither take place nor be released.
+pub fn Market.set_limits(edit self, longest_circle: Size? = none, longest_chain: Size? = none)
+    fails ConfirmedTooLong {
+  spec wanted = Limits {
+    longest_circle: longest_circle else old @terms.longest_circle,
+    longest_chain: longest_chain else old @terms.longest_chain,
+  }
+
+  claim succeeds == every swap in (old self).confirmed() { wanted.admit(swap) }
+  claim if succeeds { @limits() == wanted }
+  claim if fails refusal {
+    @confirmed().has(refusal.swap)
+      and refusal.swap.people.size > refusal.limit
+      and refusal.limit == if refusal.swap.kind is :circle { longest_circle } else { longest_chain }
+  }
+
+  // No offer, donor, withdrawal, confirmed swap or done swap changes.
+  claim identical(self, Market { ..old self, terms: @terms })
+  claim identical(@terms, Terms {
+    ..old @terms,
+    longest_circle: @terms.longest_circle,
+    longest_chain: @terms.longest_chain,
+  })
+
+  if longest_circle is some(limit) and @ledger.swap_longer_than(:circle, limit) is some(swap) {
+    fail ConfirmedTooLong { swap, limit }
+  }
+
+  if longest_chain is some(limit) and @ledger.swap_longer_than(:chain, limit) is some(swap) {
+    fail ConfirmedTooLong { swap, limit }
+  }
+
+  @terms.longest_circle = longest_circle else @terms.longest_circle
+  @terms.longest_chain = longest_chain else @terms.longest_chain
 }
 
 // Fixes a swap, so that every later plan has it. It needn't come from a plan, and confirming it

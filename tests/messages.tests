@@ -1,6 +1,6 @@
 import swaps {
-  BadOffer, CantTakeBack, Handover, NotConfirmed, Offer, OutOfBudget, Refusal, Swap, UnknownPerson,
-  WithdrawnPerson,
+  BadOffer, CantTakeBack, ConfirmedTooLong, Handover, NotConfirmed, Offer, OutOfBudget, Refusal,
+  Swap, UnknownPerson, WithdrawnPerson,
 }
 
 test "a bad offer's message names its people" {
@@ -33,5 +33,8 @@ expect "{WithdrawnPerson { name: "Ann" }}" == "Ann has withdrawn"
 
 expect "{NotConfirmed { swap: Swap.chain(["Dee", "Ann"]) }}"
   == "Dee -> Ann isn't confirmed as it's written"
+
+expect "{ConfirmedTooLong { swap: Swap.chain(["Dee", "Ann"]), limit: 1 }}"
+  == "Dee -> Ann is confirmed, and is longer than a limit of 1"
 
 expect "{OutOfBudget {}}" == "the budget ran out"
