@@ -1,6 +1,8 @@
 // Markets whose length limits change.
 
+import random
 import swaps { ConfirmedTooLong, DoneSwap, Limits, Market, Swap }
+import ./model { random_model }
 import ./shorthand { best, chain, circle, offers }
 
 fn limits(longest_circle: Size, longest_chain: Size) -> Limits {
@@ -123,4 +125,16 @@ test "a cut chain counts as it stands, and can go on again when the limit comes 
   expect_held_by(chain("dae"), 2, edit market, limits(4, 2))
   market.mark_done(chain("dae"))
   expect market.set_limits(longest_chain: 0) succeeds
+}
+
+test "under any budget, a changed limit plans as if the market had started with it" (seed: u32) {
+  var rng = random.new(seed)
+  model = random_model(edit rng, 8, 0.35)
+  made = Market.new(model.offers, model.longest_circle, model.donors, model.longest_chain)
+  var changed = Market.new(model.offers, rng.below(9), model.donors, rng.below(9))
+  changed.set_limits(model.longest_circle, model.longest_chain)
+  expect changed.candidates() == made.candidates()
+  for budget in [0, rng.below(2000), rng.below(50_000), 1_000_000_000] {
+    expect changed.plan(budget) == made.plan(budget)
+  }
 }

@@ -1,7 +1,7 @@
 // Makes random calls on a market and on a plain model of it, and compares them after each one.
 
 import random
-import swaps { DoneSwap, Handover, Market, Offer, Swap }
+import swaps { DoneSwap, Handover, Limits, Market, Offer, Swap }
 import ./model { Model, Promise, after_withdrawal, handovers_of, random_model }
 
 // `now` has only the offers that stand. Each change returns whether it was accepted.
@@ -56,6 +56,18 @@ fn Board.take_back(edit self, named: [Handover]) -> Bool {
   true
 }
 
+fn Board.set_limits(edit self, longest_circle: Size?, longest_chain: Size?) -> Bool {
+  var next = copy @now
+  if longest_circle is some(limit) { next.longest_circle = limit }
+  if longest_chain is some(limit) { next.longest_chain = limit }
+
+  permitted = next.all_swaps()
+  if not @promises.all(promise => permitted.has(promise.swap)) { return false }
+
+  @now = next
+  true
+}
+
 fn Board.confirm(edit self, swap: Swap) -> Bool {
   if not @now.open_swaps(@promises, @gone).has(swap) { return false }
 
@@ -98,6 +110,10 @@ fn expect_outcome<E>(is_accepted: Bool, edit market: Market, change: fn(edit Mar
   expect is_accepted
 }
 
+fn random_limit(edit rng: random.Rng) -> Size? {
+  if rng.chance(0.3) { none } else { rng.below(7) }
+}
+
 fn change_both(edit market: Market, edit board: Board, edit rng: random.Rng) {
   people = copy board.now.people
   person = people[rng.below(people.size)]
@@ -109,7 +125,7 @@ fn change_both(edit market: Market, edit board: Board, edit rng: random.Rng) {
 
   promised = rng.choice(board.promises.map(promise => promise.swap)) else Swap.chain([person])
   swap = rng.choice(board.now.all_swaps() + board.done.map(done => done.swap)) else promised
-  match rng.below(20) {
+  match rng.below(23) {
     0..=6 =>
       expect_outcome(board.add_offers(offers), edit market, (edit real) => real.add_offers(offers))
     7..=8 =>
@@ -124,6 +140,11 @@ fn change_both(edit market: Market, edit board: Board, edit rng: random.Rng) {
       marked = if rng.chance(0.6) { promised } else { swap }
       expect_outcome(board.mark_done(marked), edit market, (edit real) => real.mark_done(marked))
     }
+    19..=21 => {
+      (circle, chain) = (random_limit(edit rng), random_limit(edit rng))
+      is_accepted = board.set_limits(circle, chain)
+      expect_outcome(is_accepted, edit market, (edit real) => real.set_limits(circle, chain))
+    }
     else => {
       // The third person is the first whose withdrawal leaves a cut chain.
       leaver = promised.people.get(2) else person
@@ -135,6 +156,9 @@ fn change_both(edit market: Market, edit board: Board, edit rng: random.Rng) {
 fn expect_same(market: Market, board: Board, budget: Size) {
   expect market.offers() == board.now.offers.sorted_by(offer => "{offer.giver} {offer.receiver}")
   expect market.donors() == board.now.donors.sorted() and market.done() == board.done
+  expect market.limits()
+    == Limits { longest_circle: board.now.longest_circle, longest_chain: board.now.longest_chain }
+
   promised = board.promises.map(promise => promise.swap)
   expect Set.of(market.confirmed()) == Set.of(promised)
 
@@ -158,7 +182,7 @@ test "through any series of changes, a market agrees with the model" (seed: u32)
   now = random_model(edit rng, 6, 0.25)
   var market = Market.new(now.offers, now.longest_circle, now.donors, now.longest_chain)
   var board = Board { now, known: names_in(now.offers) + now.donors }
-  for _ in 0..50 {
+  for _ in 0..60 {
     change_both(edit market, edit board, edit rng)
     expect_same(market, board, rng.below(2000))
   }
