@@ -1,5 +1,6 @@
 // A set of swaps that have nobody in common.
 
+import ./shapes { Shape, Shapes }
 import ./swap { Kind, Swap }
 
 // An open booking is a chain that may still be continued from its last person.
@@ -25,7 +26,11 @@ pub fn Booking.is_kept_by(self, swap: Swap) -> Bool {
 data Seat { key: Text, at: Size }
 
 // A booking's key is its first person, and `seats` leads to it from each of its people.
-pub type Ledger { pub readonly bookings: Map<Text, Booking>, seats: Map<Text, Seat> }
+pub type Ledger {
+  pub readonly bookings: Map<Text, Booking>,
+  seats: Map<Text, Seat>,
+  shapes: Shapes,
+}
   claim every key, booking in @bookings { booking.swap.people.first() == key }
   claim every key, booking in @bookings {
     every person in booking.swap.people { @seats.get(person) is some(seat) and seat.key == key }
@@ -33,8 +38,14 @@ pub type Ledger { pub readonly bookings: Map<Text, Booking>, seats: Map<Text, Se
   claim every person, seat in @seats {
     @bookings.get(seat.key) is some(booking) and booking.swap.people.get(seat.at) == person
   }
+  claim every key: Text, shape: Shape {
+    @shapes.has(key, shape)
+      == (@bookings.get(key) is some(booking) and shape == Shape.of(booking.swap))
+  }
 
-pub fn Ledger.new() -> Ledger { Ledger { bookings: Map(), seats: Map() } }
+pub fn Ledger.new() -> Ledger {
+  Ledger { bookings: Map(), seats: Map(), shapes: Shapes.new() }
+}
 
 pub fn Ledger.booking_of(self, person: Str) -> read Booking? {
   @bookings.get((try @seats.get(person)).key)
@@ -56,11 +67,7 @@ pub fn Ledger.swaps(self) -> List<Swap> { @bookings.map((_, booking) => booking.
 
 // One of the swaps of this kind that have more than `limit` people.
 pub fn Ledger.swap_longer_than(self, kind: Kind, limit: Size) -> read Swap? {
-  for _, booking in @bookings {
-    if booking.swap.kind == kind and booking.swap.people.size > limit { return booking.swap }
-  }
-
-  none
+  @bookings[try @shapes.key_longer_than(kind, limit)].swap
 }
 
 // Whether the person has a booking that `swap` would break.
@@ -95,6 +102,8 @@ pub fn Ledger.book(edit self, booking: Booking) {
   }
 
   for at, person in booking.swap.people { @seats[person] = Seat { key, at } }
+  if @bookings.get(key) is some(earlier) { @shapes.remove(key, Shape.of(earlier.swap)) }
+  @shapes.add(key, Shape.of(booking.swap))
   @bookings[key] = booking
 }
 
@@ -112,5 +121,6 @@ pub fn Ledger.release(edit self, person: Str) -> Swap? {
   key = (try @seats.get(person)).key
   booking = @bookings.swap_remove(key) else panic("every key leads to a booking")
   for member in booking.swap.people { _ = @seats.swap_remove(member) }
+  @shapes.remove(key, Shape.of(booking.swap))
   booking.swap
 }

@@ -1,9 +1,10 @@
 // Changes large markets one call at a time. It would take minutes if a call read the whole market.
 
-import swaps { Handover, Market, Offer, Swap }
+import swaps { ConfirmedTooLong, Handover, Market, Offer, Swap }
 
 const ring_size = 20_000
 const crowd_size = 100_000
+const pair_count = 100_000
 
 fn swap_pairs(edit market: Market, person_count: Size) {
   for person in 0..person_count by 2 {
@@ -51,6 +52,31 @@ fn run_crowd() {
   swap_pairs(edit market, crowd_size)
 }
 
+// Very many pairs are confirmed, and a change of limits mustn't read them, even to refuse.
+fn run_limits() {
+  var market = Market.new([], 3)
+  for pair in 0..pair_count { confirm_circle(edit market, ["a{pair}", "b{pair}"]) }
+  for _ in 0..pair_count {
+    market.set_limits(longest_circle: 2, longest_chain: 0)
+    market.set_limits(longest_circle: 3, longest_chain: 3)
+  }
+
+  confirm_circle(edit market, ["x", "y", "z"])
+  for _ in 0..pair_count {
+    market.set_limits(longest_circle: 2) catch ConfirmedTooLong(_) { continue }
+    panic("the limit dropped below a confirmed circle")
+  }
+}
+
+fn confirm_circle(edit market: Market, people: [Text]) {
+  swap = Swap.circle(people)
+  for gift in swap.handovers() {
+    market.add_offers([Offer { giver: gift.giver, receiver: gift.receiver }])
+  }
+
+  market.confirm(swap)
+}
+
 fn check_time(start: MonotonicTime) {
   elapsed = Clock.monotonic() - start
   if elapsed > 5s { panic("the changes took {elapsed}") }
@@ -63,5 +89,9 @@ fn main() {
 
   start = Clock.monotonic()
   run_crowd()
+  check_time(start)
+
+  start = Clock.monotonic()
+  run_limits()
   check_time(start)
 }
