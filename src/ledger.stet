@@ -67,6 +67,14 @@ pub fn Ledger.swaps(self) -> List<Swap> { @bookings.map((_, booking) => booking.
 
 // One of the swaps of this kind that have more than `limit` people.
 pub fn Ledger.swap_longer_than(self, kind: Kind, limit: Size) -> read Swap? {
+  claim match result {
+    some(swap) => swap.kind == kind and swap.people.size > limit and @swaps().has(swap)
+    none => every _, booking in @bookings {
+      if booking.swap.kind == kind { booking.swap.people.size <= limit }
+    }
+  }
+
+  prove every key, booking in @bookings { @shapes.has(key, Shape.of(booking.swap)) }
   @bookings[try @shapes.key_longer_than(kind, limit)].swap
 }
 
@@ -121,6 +129,7 @@ pub fn Ledger.release(edit self, person: Str) -> Swap? {
   key = (try @seats.get(person)).key
   booking = @bookings.swap_remove(key) else panic("every key leads to a booking")
   for member in booking.swap.people { _ = @seats.swap_remove(member) }
+  prove every _, seat in @seats { seat.key != key }
   @shapes.remove(key, Shape.of(booking.swap))
   booking.swap
 }

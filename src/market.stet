@@ -400,6 +400,12 @@ pub fn Market.take_back(edit self, offers: [Handover]) fails CantTakeBack {
       remove_offer(edit @terms.values, edit @people, at)
     }
   }
+
+  prove every person: Text {
+    if @ledger.booking_of(person) is some(booking) { @terms.allows(booking.swap) }
+  } by {
+    promised_offers_suffice(old @terms, @terms, @ledger, person)
+  }
 }
 
 spec fn is_promised(giver: Str, receiver: Str, ledger: Ledger) -> Bool {

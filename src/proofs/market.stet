@@ -1,4 +1,4 @@
-// Rules that take more than one call to state. Nothing runs these functions.
+// Lemmas, and rules that take more than one call to state. Nothing runs these functions.
 
 part of market
 
@@ -20,4 +20,22 @@ pub fn cut_chain_can_go_on(edit market: Market, person: Str, longer: Swap)
 
   market.withdraw(person)
   market.confirm(longer)
+}
+
+// A confirmed swap can still take place if only offers that aren't promised have ended.
+proof fn promised_offers_suffice(before: Terms, after: Terms, ledger: Ledger, person: Text) {
+  require identical(after, Terms { ..before, values: after.values })
+  require every pair: (Text, Text) {
+    if before.values.has(pair) and is_promised(pair.0, pair.1, ledger) { after.values.has(pair) }
+  }
+
+  claim if ledger.booking_of(person) is some(booking) and before.allows(booking.swap) {
+    after.allows(booking.swap)
+  }
+
+  swap = ledger.booking_of(person)?.swap else return
+  prove every other in swap.people { ledger.booking_of(other)?.swap == swap }
+  prove every at in 0..swap.giver_count() {
+    is_promised(swap.people[at], swap.people.get(at + 1) else swap.people[0], ledger)
+  }
 }
