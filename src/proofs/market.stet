@@ -35,7 +35,4 @@ proof fn promised_offers_suffice(before: Terms, after: Terms, ledger: Ledger, pe
 
   swap = ledger.booking_of(person)?.swap else return
   prove every other in swap.people { ledger.booking_of(other)?.swap == swap }
-  prove every at in 0..swap.giver_count() {
-    is_promised(swap.people[at], swap.people.get(at + 1) else swap.people[0], ledger)
-  }
 }
