@@ -3,7 +3,7 @@ People who trade shifts, books or time slots rarely want exactly each other's, b
 or four may work. Tell this package whose item suits whom, and it picks the most valuable set of
 short circles, and of chains that a donor starts, in which nobody appears twice. If someone
 withdraws, it replans around the swaps that are already confirmed. A market can keep running as offers
-come and go, and as swaps are done.
+come and go, as swaps are done, and as its limits change.
 
 Add it to your program with `stet add DIR local/swaps`, where DIR is this folder.
 
@@ -42,6 +42,8 @@ demo/main.stet is a longer example, which `stet build demo/main.stet -o tmp/demo
 | `add_donor(person)` | Makes a new or known person a donor, or fails with `WithdrawnPerson`. |
 | `take_back(offers)` | Ends offers, each named by a `Handover { giver, receiver }`. It fails with a `CantTakeBack`, which is `:not_standing` or `:in_confirmed_swap`. |
 | `mark_done(swap)` | Records that a swap has taken place, and takes it out of the confirmed swaps and later plans. Its people's offers all end, and they stop being donors, but they may come back. It fails with `NotConfirmed` unless the swap is written exactly as it's confirmed now. |
+| `set_limits(longest_circle, longest_chain)` | Sets either limit or both, as in `set_limits(longest_chain: 4)`. One that isn't given stays as it is. It fails with `ConfirmedTooLong` if a confirmed swap would be over its new limit, and names one such `swap`. The limit can drop once those swaps are done, or withdrawals have released or shortened them. |
+| `limits()` | Returns the `Limits { longest_circle, longest_chain }` that candidates, plans and confirmations go by now. |
 | `confirmed()`, `confirmed_for(person)` | Return what's confirmed now. |
 | `done()` | Lists each `DoneSwap`, oldest first: the `swap`, and its `value` when it was marked. |
 | `offers()`, `donors()` | List the offers that stand, by giver and then receiver, and the donors. Both are in byte order, and leave out people who have withdrawn. |
@@ -51,6 +53,7 @@ demo/main.stet is a longer example, which `stet build demo/main.stet -o tmp/demo
 A refused call changes nothing, even if the rest of its list was good. A change's time depends on the
 offers and people that it touches, and not on the market's size, except when a full table has to grow.
 Adding 200,000 offers one at a time, and then confirming and marking 10,000 swaps, takes under 0.3 s.
+Setting a limit reads one entry for each different kind and length among the confirmed swaps.
 
 The package does no input or output. To restore a market, make it again and repeat its changes in order.
 
@@ -83,7 +86,7 @@ The proofs are about calls that return or fail. None says that a call ends, or t
 checks are proved to let through only plans in which:
 - everyone but a donor gives only if they also receive
 - nobody takes part twice, and nobody who has withdrawn takes part
-- every handover was offered, and no circle or chain is over its limit
+- every handover was offered, and no circle or chain is over its limit, as `limits()` reads it now
 - every confirmed swap is there unchanged, except that a chain that a withdrawal cut may be longer
 - the value reaches the search's ceiling, if the plan is called best.
 
@@ -104,6 +107,9 @@ checks are proved to let through only plans in which:
 - `mark_done` records the swap with its value at that moment, and no call changes a record. It leaves
   the swap's people with no confirmed swap and no offer, and not as donors. Other swaps, offers and
   donors stay. Only `add_offers` brings an offer back, so they're in no later swap without a new one.
+- `set_limits` is refused exactly when a confirmed swap would be over its new limit. Otherwise `limits()`
+  then reads what was given, and the old limit for one that wasn't. It changes no offer, donor,
+  withdrawal, confirmed swap or done swap, and no other call changes a limit.
 - `offers()` holds exactly the offers that stand, with their values, and `donors()` the donors who remain.
 - `confirmed()` lists each confirmed swap once, and they all follow the rules.
 
@@ -128,12 +134,13 @@ checks are proved to let through only plans in which:
 **Only tested,** mostly against exhaustive search on small random markets, before and after
 every kind of change:
 - The candidates are all the permitted swaps, each listed once and with its true value. "No permitted
-  plan beats a best one" rests on this.
+  plan beats a best one" rests on this, and so does a plan's making full use of a higher limit.
 - The ceiling is true when the listing was cut short.
 - The search's plans pass the checks.
 - Filling in pays for the offers that it reads, and leaves no swap among the people who are still free
   unless the budget runs out.
 - `offers()` and `donors()` are in byte order, with no repeats.
-- Changes stay fast in a large market, for a person with very many offers, and beside a very long swap.
+- Changes stay fast in a large market, for a person with very many offers, beside a very long swap,
+  and among very many confirmed swaps.
 
 How much time and memory a step takes is only measured.
