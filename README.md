@@ -81,6 +81,7 @@ nothing, or only a fifth of the budget is left, it gives the rest the first swap
 
 ## What's proved, checked and tested
 The proofs are about calls that return or fail. None says that a call ends, or that it doesn't panic.
+A plan is made by listing the candidates, and then searching among them.
 
 **Checked on every call to `plan`,** which panics rather than return a plan that breaks a rule. The
 checks are proved to let through only plans in which:
@@ -88,29 +89,30 @@ checks are proved to let through only plans in which:
 - nobody takes part twice, and nobody who has withdrawn takes part
 - every handover was offered, and no circle or chain is over its limit, as `limits()` reads it now
 - every confirmed swap is there unchanged, except that a chain that a withdrawal cut may be longer
-- the value reaches the search's ceiling, if the plan is called best.
+- the value is the most that the search found possible, if the plan is called best.
 
 **Proved of a market:**
 - `Market.new` refuses offers exactly when one is to its own giver or has two values.
-- `confirm` accepts a swap exactly when it follows the first three rules above and breaks no confirmed
-  swap. Everyone outside the swap is left as they were.
+- `confirm` accepts a swap of two or more people exactly when it follows the first three rules above and
+  breaks no confirmed swap. Everyone outside the swap is left as they were.
 - Any change that's refused leaves the market exactly as it was, and gives a true reason.
 - Everyone who has ever been a donor or in an offer can always withdraw. Nobody else can, and no call
   undoes a withdrawal.
 - A withdrawal releases the person's whole circle. In a chain it keeps the handovers before them, and
-  releases the people after them and a donor who is left alone. A longer chain can then be confirmed.
-  Nobody else's swap changes.
+  releases the people after them and a donor who is left alone. That cut chain may be continued, until
+  it's confirmed again or done. Nobody else's swap changes.
 - No call breaks a confirmed swap whose people all remain. It stays until it's recorded as done.
 - `add_offers`, `add_donor`, `take_back` and `mark_done` are refused only for the reasons in the table,
-  and always for those. The first three change just the offers or the donor that they name, and no
-  confirmed swap.
+  and always for those (but see below on which offers stand). The first three change just the offers or
+  the donor that they name, and no confirmed swap.
 - `mark_done` records the swap with its value at that moment, and no call changes a record. It leaves
   the swap's people with no confirmed swap and no offer, and not as donors. Other swaps, offers and
   donors stay. Only `add_offers` brings an offer back, so they're in no later swap without a new one.
 - `set_limits` is refused exactly when a confirmed swap would be over its new limit. Otherwise `limits()`
   then reads what was given, and the old limit for one that wasn't. It changes no offer, donor,
   withdrawal, confirmed swap or done swap, and no other call changes a limit.
-- `offers()` holds exactly the offers that stand, with their values, and `donors()` the donors who remain.
+- `offers()` gives each offer's latest value, and has none that was taken back or that a done swap ended.
+- `donors()` holds exactly the donors who remain.
 - `confirmed()` lists each confirmed swap once, and they all follow the rules.
 
 **Proved of a plan:**
@@ -119,17 +121,21 @@ checks are proved to let through only plans in which:
   people finished.
 - It's unfinished only if some work didn't fit in the budget, or in a third of it if the listing was
   cut short. So a budget that's enough for `candidates` may not be enough for a best plan.
-- If the listing was complete, the search's ceiling is true: no set of separate candidates from
-  that list, added to the confirmed swaps, is worth more. So none beats a best plan, or an unfinished
-  plan's ceiling. The proof starts from the list, and that the list is right is only tested.
+- If the listing was complete, no other choice among the listed candidates beats a best plan, or an
+  unfinished plan's ceiling. That the list is right is only tested.
+
+Nothing is proved about how near an unfinished plan comes to the best. Raising a limit can turn a best
+plan into an unfinished one that's worth much less.
 
 **Proved of the budget:**
 - `plan` and `candidates` never pay more steps than they were given, and `candidates` fails exactly when
   its next payment would exceed them.
-- The listing pays for each offer that it considers following, and 100 steps for each person in each
-  candidate that it keeps. The swaps that `candidates` returns hold at most one name for each 100 steps.
-- Each round of the search, dives included, first pays at least 8 steps for each person in each of its
-  candidates. Each further attempt, and the filling in at the end, first pays 30 steps for each offer.
+- The listing pays for each offer that it considers following, and at least 100 steps for each person in
+  each candidate that it keeps. `candidates` returns at most one name for each 100 steps of its budget.
+- Each round of the search first pays at least 8 steps for each person in each candidate that it still
+  considers.
+- Trying again on the people left over first pays at least 30 steps for each offer in the market. So
+  does filling in, which gives the rest the first swaps that fit.
 
 **Only tested,** mostly against exhaustive search on small random markets, before and after
 every kind of change:
@@ -137,6 +143,10 @@ every kind of change:
   plan beats a best one" rests on this, and so does a plan's making full use of a higher limit.
 - The ceiling is true when the listing was cut short.
 - The search's plans pass the checks.
+- The default budget is enough to list a small market's candidates, and to find its best plan. The
+  proofs would allow a call that charged too much for its work, and so always ran out.
+- Which offers stand: `offers()` lists, and `take_back` finds, every offer that hasn't ended, and none
+  to or from someone who has withdrawn.
 - Filling in pays for the offers that it reads, and leaves no swap among the people who are still free
   unless the budget runs out.
 - `offers()` and `donors()` are in byte order, with no repeats.
