@@ -22,6 +22,7 @@
 10. A refused change leaves the market exactly as it was.
 11. The limits that I read are the ones that my plans go by.
 12. Changing a limit changes no offer, no donor and no record of a done swap.
+13. A program that imports the package can be released, whichever calls it makes.
 
 ## Other rules
 - Names are compared byte for byte, so "Ann" and "ann" are two people.

@@ -1,4 +1,7 @@
 // Changes to a market's offers that keep its roster in step with them.
+//
+// Being in step is a condition in these claims and not a `proved require`, which the release of
+// every program that imports the package would have to prove again.
 
 import ./roster { Roster }
 import ./terms { Offer }
@@ -15,16 +18,19 @@ pub spec fn are_in_step(values: Values, people: Roster, count: Int) -> Bool {
 }
 
 pub fn set_offer(edit values: Values, edit people: Roster, offer: Offer) {
-  proved require are_in_step(values, people, values.size)
-  claim are_in_step(values, people, values.size)
+  spec was_in_step = are_in_step(old values, old people, old values.size)
+
+  claim if was_in_step { are_in_step(values, people, values.size) }
   claim every pair: (Text, Text) {
     values.get(pair)
       == if pair == (offer.giver, offer.receiver) { offer.value } else { (old values).get(pair) }
   }
 
-  claim every person: Text {
-    people.has(person)
-      == ((old people).has(person) or person == offer.giver or person == offer.receiver)
+  claim if was_in_step {
+    every person: Text {
+      people.has(person)
+        == ((old people).has(person) or person == offer.giver or person == offer.receiver)
+    }
   }
 
   if values.put((offer.giver, offer.receiver), offer.value) is none {
@@ -36,8 +42,10 @@ pub fn set_offer(edit values: Values, edit people: Roster, offer: Offer) {
 // The last offer moves into the gap, and so do its two mentions.
 pub fn remove_offer(edit values: Values, edit people: Roster, at: Size) {
   require at < values.size
-  proved require are_in_step(values, people, values.size)
-  claim are_in_step(values, people, values.size)
+  claim if are_in_step(old values, old people, old values.size) {
+    are_in_step(values, people, values.size)
+  }
+
   claim every person: Text { people.has(person) == (old people).has(person) }
   claim every pair: (Text, Text) {
     values.get(pair) == if pair == (old values).key_at(at) { none } else { (old values).get(pair) }
@@ -50,17 +58,22 @@ pub fn remove_offer(edit values: Values, edit people: Roster, at: Size) {
 
 // Removes every offer to or from a person.
 pub fn remove_offers_of(edit values: Values, edit people: Roster, person: Str) {
-  proved require are_in_step(values, people, values.size)
-  claim are_in_step(values, people, values.size)
+  spec was_in_step = are_in_step(old values, old people, old values.size)
+
+  claim if was_in_step { are_in_step(values, people, values.size) }
   claim every other: Text { people.has(other) == (old people).has(other) }
-  claim every pair: (Text, Text) {
-    values.get(pair)
-      == if pair.0 == person or pair.1 == person { none } else { (old values).get(pair) }
+  claim if was_in_step {
+    every pair: (Text, Text) {
+      values.get(pair)
+        == if pair.0 == person or pair.1 == person { none } else { (old values).get(pair) }
+    }
   }
 
   while people.find_mention(person) is some(mention) {
-    invariant every pair: (Text, Text) {
-      pair.0 == person or pair.1 == person or values.get(pair) == (old values).get(pair)
+    invariant if was_in_step {
+      are_in_step(values, people, values.size) and every pair: (Text, Text) {
+        pair.0 == person or pair.1 == person or values.get(pair) == (old values).get(pair)
+      }
     }
 
     remove_offer(edit values, edit people, mention / 2)

@@ -7,12 +7,12 @@ package=$(pwd)
 folder=$(mktemp -d)
 trap 'rm -rf "$folder"' EXIT
 
-# Takes the name of a program in test/importers/, and what it should print.
+# Takes the name of a program in importers/, and what it should print.
 check() {
   stet new "$folder/$1" tool empty
   cd "$folder/$1"
   stet add "$package" local/swaps
-  sed 's|^import swaps|import local/swaps|' "$package/test/importers/$1.stet" > src/main.stet
+  sed 's|^import swaps|import local/swaps|' "$package/importers/$1.stet" > src/main.stet
   stet release -o out/program > report 2>&1 || { cat report; exit 1; }
   out/program > printed
   echo "$2" | diff - printed

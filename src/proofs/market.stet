@@ -24,6 +24,8 @@ pub fn cut_chain_can_go_on(edit market: Market, person: Str, longer: Swap)
 
 // A confirmed swap can still take place if only offers that aren't promised have ended.
 proof fn promised_offers_suffice(before: Terms, after: Terms, ledger: Ledger, person: Text) {
+  // An importer's proof passes strings of any length, and `booking_of` takes only real ones.
+  require person.size <= Size.max_items()
   require identical(after, Terms { ..before, values: after.values })
   require every pair: (Text, Text) {
     if before.values.has(pair) and is_promised(pair.0, pair.1, ledger) { after.values.has(pair) }
