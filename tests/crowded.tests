@@ -2,22 +2,7 @@
 
 import random
 import swaps { Market, Offer }
-import ./shorthand { circle, offers }
-
-// Each person's item suits everyone on the next shift, and the first shift follows the last.
-fn rotating_shifts(shift_count: Size, people_each: Size) -> List<Offer> {
-  var found = List<Offer>()
-  for shift in 0..shift_count {
-    next = (shift + 1) % shift_count
-    for giver in 0..people_each {
-      for receiver in 0..people_each {
-        found.push(Offer { giver: "{shift}/{giver}", receiver: "{next}/{receiver}" })
-      }
-    }
-  }
-
-  found
-}
+import ./shorthand { circle, offers, rotating_shifts }
 
 test "everyone on rotating shifts is served, though one person's circles fill the listing" {
   expect Market.new(rotating_shifts(4, 30), 4).plan(budget: 20_000_000).value == 120
