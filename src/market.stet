@@ -19,6 +19,10 @@ part proofs/market
 
 pub type Market { terms: Terms, people: Roster, ledger: Ledger, history: List<DoneSwap> }
   claim are_in_step(@terms.values, @people, @terms.values.size)
+  // Only offers that stand are kept, so no other can cost steps or give a swap a value.
+  claim every (giver, receiver), _ in @terms.values {
+    not @terms.withdrawn.has(giver) and not @terms.withdrawn.has(receiver)
+  }
   // Whoever withdraws, each swap that's still confirmed can take place.
   claim every person: Text {
     if @ledger.booking_of(person) is some(booking) { @terms.allows(booking.swap) }

@@ -1,6 +1,7 @@
 // Offers that no longer stand.
 
-import swaps { Market }
+import random
+import swaps { Handover, Market, Offer, Swap }
 import ./shorthand { best, chain, crowd, offers, rotating_shifts }
 
 test "a crowd that has left costs the others nothing" {
@@ -25,4 +26,32 @@ test "a withdrawal ends the person's offers, and is still the reason for a refus
   expect market.withdraw("e") succeeds
   market.withdraw("d")
   expect market.confirm(chain("da")) fails :withdrawn("d")
+}
+
+type Ending = withdrawn | taken_back | done
+
+test "however offers end, any budget buys the plan that it did before them" (seed: u32) {
+  var rng = random.new(seed)
+  before = Market.new(rotating_shifts(rng.between(2, 5), rng.between(1, 6)), 20)
+  visitors = List.filled_by(rng.between(2, 20), n => "#{n}")
+  added = crowd(visitors.size) + [Offer { giver: "0/0", receiver: "#0" }]
+
+  var market = copy before
+  market.add_offers(added)
+  match each(Ending.all) {
+    :withdrawn => for person in visitors { market.withdraw(person) }
+    :taken_back => market.take_back(added.map(offer => Handover {
+      giver: offer.giver,
+      receiver: offer.receiver,
+    }))
+    :done => {
+      market.confirm(Swap.circle(visitors))
+      market.mark_done(Swap.circle(visitors))
+    }
+  }
+
+  for power in 8..20 {
+    budget = rng.below(1 << power)
+    expect market.plan(budget) == before.plan(budget)
+  }
 }
