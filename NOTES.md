@@ -23,6 +23,7 @@
 11. The limits that I read are the ones that my plans go by.
 12. Changing a limit changes no offer, no donor and no record of a done swap.
 13. A program that imports the package can be released, whichever calls it makes.
+14. Offers that no longer stand use none of my budget.
 
 ## Other rules
 - Names are compared byte for byte, so "Ann" and "ann" are two people.
@@ -46,8 +47,7 @@
 - A chain that a withdrawal has cut can no longer be continued once it's confirmed again, whether
   longer or as it stands. If only its donor is left, it's released.
 - A withdrawal can't be undone, and repeating one is harmless.
-- A withdrawn person's offers no longer stand, but they aren't forgotten. `value_of` still adds them up,
-  and a plan's further attempts still pay to read them.
+- Confirming a swap with someone who has withdrawn is refused for that, and not for their ended offers.
 - An offer stands until it's taken back, or one of its two people withdraws or has a swap marked done.
 - Adding an offer that stands changes its value, even in a confirmed swap. A new offer may continue a
   cut chain, but lengthens no other confirmed swap.

@@ -37,7 +37,7 @@ demo/main.stet is a longer example, which `stet build demo/main.stet -o tmp/demo
 | `plan(budget)` | Returns the `swaps` (with the confirmed ones), their total `value`, and a `quality`. That's `:best` if the search finished. Otherwise it's `:unfinished(ceiling)`, and no plan is worth more than the ceiling. |
 | `candidates(budget)` | Lists every new swap that's possible now, or fails with `OutOfBudget`. |
 | `confirm(swap)` | Keeps a swap in every later plan until it's done, or fails with a `Refusal` that says why not. |
-| `withdraw(person)` | Takes someone out for good, or fails with `UnknownPerson`. Their circle is released. Their chain keeps the handovers before them, and the next plan may continue it. |
+| `withdraw(person)` | Takes someone out for good, or fails with `UnknownPerson`. The offers to and from them end, as if taken back. Their circle is released. Their chain keeps the handovers before them, and the next plan may continue it. |
 | `add_offers(offers)` | Adds offers, and any new people in them. An offer that stands takes the new value. It fails with a `BadOffer`, as `Market.new` does, or with `WithdrawnPerson`. |
 | `add_donor(person)` | Makes a new or known person a donor, or fails with `WithdrawnPerson`. |
 | `take_back(offers)` | Ends offers, each named by a `Handover { giver, receiver }`. It fails with a `CantTakeBack`, which is `:not_standing` or `:in_confirmed_swap`. |
@@ -47,7 +47,7 @@ demo/main.stet is a longer example, which `stet build demo/main.stet -o tmp/demo
 | `confirmed()`, `confirmed_for(person)` | Return what's confirmed now. |
 | `done()` | Lists each `DoneSwap`, oldest first: the `swap`, and its `value` when it was marked. |
 | `offers()`, `donors()` | List the offers that stand, by giver and then receiver, and the donors. Both are in byte order, and leave out people who have withdrawn. |
-| `value_of(swap)` | Adds up the offers that a swap uses. |
+| `value_of(swap)` | Adds up the offers that a swap uses, or returns none if one of them doesn't stand. |
 | `swap.handovers()` | Lists who gives to whom. |
 
 A refused call changes nothing, even if the rest of its list was good. A change's time depends on the
@@ -101,6 +101,8 @@ checks are proved to let through only plans in which:
 - A withdrawal releases the person's whole circle. In a chain it keeps the handovers before them, and
   releases the people after them and a donor who is left alone. That cut chain may be continued, until
   it's confirmed again or done. Nobody else's swap changes.
+- A withdrawal ends every offer to or from the person, and no other. The market keeps no offer that has
+  ended, so a plan has none to read or pay for.
 - No call breaks a confirmed swap whose people all remain. It stays until it's recorded as done.
 - `add_offers`, `add_donor`, `take_back` and `mark_done` are refused only for the reasons in the table,
   and always for those (but see below on which offers stand). The first three change just the offers or
@@ -111,7 +113,8 @@ checks are proved to let through only plans in which:
 - `set_limits` is refused exactly when a confirmed swap would be over its new limit. Otherwise `limits()`
   then reads what was given, and the old limit for one that wasn't. It changes no offer, donor,
   withdrawal, confirmed swap or done swap, and no other call changes a limit.
-- `offers()` gives each offer's latest value, and has none that was taken back or that a done swap ended.
+- `offers()` gives each offer's latest value, and has none that was taken back, or that a withdrawal or a
+  done swap ended.
 - `donors()` holds exactly the donors who remain.
 - `confirmed()` lists each confirmed swap once, and they all follow the rules.
 
@@ -145,8 +148,7 @@ every kind of change:
 - The search's plans pass the checks.
 - The default budget is enough to list a small market's candidates, and to find its best plan. The
   proofs would allow a call that charged too much for its work, and so always ran out.
-- Which offers stand: `offers()` lists, and `take_back` finds, every offer that hasn't ended, and none
-  to or from someone who has withdrawn.
+- Which offers stand: `offers()` lists, and `take_back` finds, every offer that hasn't ended.
 - Filling in pays for the offers that it reads, and leaves no swap among the people who are still free
   unless the budget runs out.
 - `offers()` and `donors()` are in byte order, with no repeats.

@@ -220,7 +220,7 @@ pub fn Market.candidates(self, budget: Size = default_budget) -> List<Swap> fail
   swaps
 }
 
-// Adds up the offers that a swap uses. Returns none if one of its handovers wasn't offered.
+// Adds up the offers that a swap uses. Returns none if one of them doesn't stand.
 pub fn Market.value_of(self, swap: Swap) -> Int? {
   claim if @terms.allows(swap) { result is not none }
   claim if result is some(total) { total == @terms.worth(swap) }
@@ -240,10 +240,7 @@ pub fn Market.offers(self) -> List<Offer> {
   }
 
   var offers = List<Offer>()
-  for (giver, receiver), value in @terms.values {
-    if @terms.stands(giver, receiver) { offers.push(Offer { giver, receiver, value }) }
-  }
-
+  for (giver, receiver), value in @terms.values { offers.push(Offer { giver, receiver, value }) }
   offers.sort_by(offer => (offer.giver[..], offer.receiver[..]))
   offers
 }
@@ -565,9 +562,9 @@ pub fn Market.mark_done(edit self, swap: Swap) fails NotConfirmed {
   }
 }
 
-// Takes a person out of every later plan. If they were in a confirmed circle, it's released. If
-// they were in a confirmed chain, the handovers before them stay confirmed, and a plan may continue
-// the chain from there.
+// Takes a person out of every later plan, and ends their offers. If they were in a confirmed
+// circle, it's released. If they were in a confirmed chain, the handovers before them stay
+// confirmed, and a plan may continue the chain from there.
 pub fn Market.withdraw(edit self, person: Str) fails UnknownPerson {
   claim succeeds == @people.has(person)
   claim if fails refusal { refusal.name == person }
@@ -579,7 +576,19 @@ pub fn Market.withdraw(edit self, person: Str) fails UnknownPerson {
     other == person or @terms.withdrawn.has(other) == (old @terms.withdrawn).has(other)
   }
 
-  claim identical(@terms, Terms { ..old @terms, withdrawn: @terms.withdrawn })
+  // Their offers end, and nobody else's do.
+  claim if succeeds {
+    every pair: (Text, Text) {
+      @terms.values.get(pair)
+        == if pair.0 == person or pair.1 == person { none } else { (old @terms.values).get(pair) }
+    }
+  }
+
+  claim identical(@terms, Terms {
+    ..old @terms,
+    values: @terms.values,
+    withdrawn: @terms.withdrawn,
+  })
 
   // Other people's swaps are untouched.
   claim every other: Text {
@@ -617,6 +626,7 @@ pub fn Market.withdraw(edit self, person: Str) fails UnknownPerson {
   if not @people.has(person) { fail UnknownPerson { name: person } }
 
   @terms.withdrawn.add(person)
+  remove_offers_of(edit @terms.values, edit @people, person)
   broken = @ledger.release(person) else return
   if part_before(broken, person) is some(swap) { @ledger.book(Booking { swap, is_open: true }) }
 }

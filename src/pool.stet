@@ -16,8 +16,8 @@ pub data Pool { names: List<Text>, links: List<List<Link>>, starts: List<Start> 
 pub fn Pool.new(terms: Terms, ledger: Ledger) -> Pool {
   var pool = Pool { names: [], links: [], starts: [] }, numbers = Map<Text, u32>()
   for (giver, receiver), value in terms.values {
-    if is_free(terms, ledger, receiver)
-        and (is_free(terms, ledger, giver) or ledger.open_chain_ending_at(giver) is not none) {
+    if ledger.booking_of(receiver) is none
+        and (ledger.booking_of(giver) is none or ledger.open_chain_ending_at(giver) is not none) {
       from = pool.number_of(giver, edit numbers)
       to = pool.number_of(receiver, edit numbers)
       pool.links[from].push(Link { receiver: to, value })
@@ -44,10 +44,6 @@ pub fn Pool.new(terms: Terms, ledger: Ledger) -> Pool {
   }
 
   pool
-}
-
-fn is_free(terms: Terms, ledger: Ledger, person: Str) -> Bool {
-  not terms.withdrawn.has(person) and ledger.booking_of(person) is none
 }
 
 // Adds the person if they're new.

@@ -38,7 +38,7 @@ Refusal is Shown {
   }
 }
 
-// `values` and `donors` keep their entries for people who have withdrawn.
+// `donors` keeps people who have withdrawn, so that their chains are refused for that reason.
 pub data Terms {
   // Each offer's value, by its giver and receiver.
   values: Map<(Text, Text), u32>,

@@ -13,11 +13,11 @@ test "a giver's offers all come before those of a longer name that starts the sa
   expect Market.new([second, first], 3).offers() == [first, second]
 }
 
-test "a withdrawn person's offers aren't listed, though they still have a value" {
+test "a withdrawn person's offers aren't listed, and have no value" {
   var market = Market.new(offers("ab da2 ad3"), 3, people("de"))
   market.withdraw("d")
   expect market.offers() == offers("ab") and market.donors() == ["e"]
-  expect market.value_of(circle("ad")) == 5
+  expect market.value_of(circle("ad")) is none
 }
 
 test "people join by offers or as donors, and plans go by the latest values" {
