@@ -1,7 +1,8 @@
 import random
 import ./ledger { Booking, Ledger }
-import ./listing { list_candidates }
+import ./listing { all_candidates }
 import ./plan { follows_the_rules }
+import ./sections { PlacedOffer }
 import ./terms { Offer, Terms }
 
 fn random_terms(edit rng: random.Rng) -> Terms {
@@ -13,21 +14,24 @@ fn random_terms(edit rng: random.Rng) -> Terms {
   Terms.new(offers, ["0", "1"], rng.below(7), rng.below(7))
 }
 
+fn pool_of(terms: Terms, ledger: Ledger) -> Pool {
+  Pool.new(terms, List.filled_by(terms.values.size, at => PlacedOffer { at, section: 0 }), ledger)
+}
+
 test "the first fits follow the rules, and leave no candidate among the others" (seed: u32) {
   var rng = random.new(seed), budget = Budget.new(1_000_000), ledger = Ledger.new()
   terms = random_terms(edit rng)
-  pool = Pool.new(terms, ledger)
+  pool = pool_of(terms, ledger)
   swaps = first_fits(pool, edit budget).map(fit => pool.swap_of(fit.kind, fit.members, ledger))
   expect follows_the_rules(swaps, terms, ledger)
 
   for swap in swaps { ledger.book(Booking { swap }) }
-  left = list_candidates(Pool.new(terms, ledger), edit budget)
-  expect left.is_complete and left.candidates.count() == 0
+  expect all_candidates(pool_of(terms, ledger), edit budget).count() == 0
 }
 
 test "each handover is paid for, and a short budget keeps what it found" (seed: u32) {
   var rng = random.new(seed)
-  (pool, steps) = (Pool.new(random_terms(edit rng), Ledger.new()), rng.below(40))
+  (pool, steps) = (pool_of(random_terms(edit rng), Ledger.new()), rng.below(40))
   var short = Budget.new(steps), ample = Budget.new(1_000_000)
   (few, all) = (first_fits(pool, edit short), first_fits(pool, edit ample))
   expect few == all.first_items(few.size)

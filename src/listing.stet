@@ -9,13 +9,48 @@ import ./pool { Pool, Start }
 // the search, and makes the budget a limit on memory too.
 pub const steps_per_member = 100
 
-// If the budget ran out, the listing isn't complete, and what it lacks is the longer candidates.
-pub data Listing { candidates: Candidates, is_complete: Bool }
+// `cut_short` has the sections whose steps ran out. What they lack is their longer candidates.
+pub data Listing { candidates: Candidates, cut_short: Set<Size> }
+
+pub fn Listing.is_complete(self) -> Bool { @cut_short.is_empty() }
 
 // A person on the path that's being traced: which of their links is next, and what the path up to
 // them is worth.
 data Visit { next_link: Size, value: Int }
 
+// A start whose candidates have been listed up to, but not including, those of `shortest` people.
+data Pass { start: Start, shortest: Int }
+
+// How far a pass has got. It can stop at any payment, and go on later without paying twice.
+type Trace {
+  path: List<u32>,
+  visits: List<Visit>,
+  // The path's value, if it's a candidate that hasn't been kept yet.
+  unkept: Int? = none,
+  // Whether the start may have candidates that are too long for this pass.
+  may_go_on: Bool = false,
+  // The people whom the backward search has reached, and how many of them it has gone on from.
+  near: List<u32>,
+  expanded: Size = 0,
+}
+
+fn Trace.new(person: u32) -> Trace {
+  Trace { path: [person], visits: [Visit { next_link: 0, value: 0 }], near: [person] }
+}
+
+// What's left to list from some starts. `trace` is of the first pass, if that has begun.
+type Agenda { passes: Deque<Pass>, trace: Trace? = none }
+
+fn Agenda.new(starts: [Start]) -> Agenda {
+  var passes = Deque<Pass>()
+  for start in starts {
+    if start.longest >= 2 { passes.push_back(Pass { start, shortest: 2 }) }
+  }
+
+  Agenda { passes }
+}
+
+// Sections have nobody in common, so their traces can share the lists that are by person.
 type Lister {
   found: Candidates,
   givers: Graph,
@@ -25,9 +60,8 @@ type Lister {
   // lowest, so that their offers aren't read again from each of their neighbors.
   ranks: List<u32>,
   is_on_path: List<Bool>,
-  // For each person in `near`, how many handovers it takes to get back to the circle's start.
+  // For each person in a trace's `near`, how many handovers it takes to get back to its start.
   distances: List<Int?>,
-  near: List<u32>,
 }
 
 // How often a function has asked whether to follow an offer, forward or backward.
@@ -35,18 +69,43 @@ spec fn offers_weighed() -> Int {
   Lister.people_needed.calls.size + Lister.may_join_circle.calls.size
 }
 
+// Lists every candidate, the shorter ones first.
+pub fn all_candidates(pool: Pool, edit budget: Budget) -> Candidates fails OutOfBudget {
+  claim fails == Budget.spend failed _
+  claim if fails { needed_more_than(budget.left) }
+  claim budget.left + steps_paid() == old budget.left
+  claim offers_weighed() <= old budget.left - budget.left
+  claim if succeeds { 100 * result.member_count() <= old budget.left - budget.left }
+
+  var lister = Lister.new(pool), agenda = Agenda.new(pool.starts)
+  lister.list_by_length(pool, edit agenda, edit budget)
+  take lister.found
+}
+
+// Lists as much as it can, sharing the budget equally among the sections.
 pub fn list_candidates(pool: Pool, edit budget: Budget) -> Listing {
-  claim result.is_complete == not Budget.spend failed _
-  claim result.is_complete or needed_more_than(budget.left)
+  claim result.is_complete() or needed_more_than(budget.left)
   claim budget.left + steps_paid() == old budget.left
   claim offers_weighed() <= old budget.left - budget.left
 
   // The budget also limits the memory that the candidates take.
   claim 100 * result.candidates.member_count() <= old budget.left - budget.left
 
-  var lister = Lister.new(pool), is_complete = true
-  lister.list_by_length(pool, edit budget) catch OutOfBudget(_) { is_complete = false }
-  Listing { candidates: take lister.found, is_complete }
+  sections = pool.starts.group_by(start => pool.sections[start.person])
+  var lister = Lister.new(pool), agendas = sections.map((_, starts) => Agenda.new(starts))
+  budget.share_equally(agendas.size, (at, edit share) => {
+    lister.list_by_length(pool, edit agendas[at], edit share) catch OutOfBudget(_) { return false }
+    true
+  })
+
+  var cut_short = Set<Size>()
+  for at, edit agenda in agendas {
+    lister.list_by_length(pool, edit agenda, edit budget) catch OutOfBudget(_) {
+      cut_short.add(sections.key_at(at))
+    }
+  }
+
+  Listing { candidates: take lister.found, cut_short }
 }
 
 fn Lister.new(pool: Pool) -> Lister {
@@ -65,52 +124,56 @@ fn Lister.new(pool: Pool) -> Lister {
     ranks,
     is_on_path: List.filled(count, false),
     distances: List.filled(count, none),
-    near: [],
   }
 }
 
 // Each pass retraces the paths of the one before, so the later passes cover several lengths at
 // once.
-fn Lister.list_by_length(edit self, pool: Pool, edit budget: Budget) fails OutOfBudget {
+fn Lister.list_by_length(edit self, pool: Pool, edit agenda: Agenda, edit budget: Budget)
+    fails OutOfBudget {
+  claim fails == Budget.spend failed _
   claim budget.left + steps_paid() == old budget.left
   claim offers_weighed() <= old budget.left - budget.left
 
-  var starts = pool.starts.filter(start => start.longest >= 2), shortest = 2
-  while not starts.is_empty() {
-    longest = shortest + shortest / 8
-    var unfinished = List<Start>()
-    for start in starts {
-      may_go_on = @trace_from(
-        pool,
-        Start { ..start, longest: min(longest, start.longest) },
-        shortest,
-        edit budget,
-      )
-      if may_go_on and longest < start.longest { unfinished.push(start) }
+  while agenda.passes.first() is some(Pass { start, shortest }) {
+    longest = min(shortest + shortest / 8, start.longest)
+    if agenda.trace is none { agenda.trace = Trace.new(start.person) }
+    edit trace = agenda.trace else panic("the pass has begun")
+    @trace_from(pool, Start { ..start, longest }, shortest, edit trace, edit budget)
+    if trace.may_go_on and longest < start.longest {
+      agenda.passes.push_back(Pass { start, shortest: longest + 1 })
     }
 
-    starts = unfinished
-    shortest = longest + 1
+    agenda.trace = none
+    _ = agenda.passes.pop_front()
   }
 }
 
-// Lists a start's candidates that have at least `shortest` people, and returns whether it may have
-// some that are over its limit.
+// Lists a start's candidates that have at least `shortest` people.
 fn Lister.trace_from(
   edit self,
   pool: Pool,
   start: Start,
   shortest: Int,
+  edit trace: Trace,
   edit budget: Budget,
-) -> Bool fails OutOfBudget {
+) fails OutOfBudget {
   claim budget.left + steps_paid() == old budget.left
   claim offers_weighed() <= old budget.left - budget.left
 
-  far = if start.kind is :circle { @measure_distances(start, edit budget) } else { none }
-  var path: List<u32> = [start.person], may_go_on = false
-  var visits: List<Visit> = [Visit { next_link: 0, value: 0 }]
+  far = if start.kind is :circle {
+    @measure_distances(start, edit trace, edit budget)
+  } else {
+    none
+  }
+
+  edit path = trace.path
+  edit visits = trace.visits
   @is_on_path[start.person] = true
   while path.last() is some(giver) {
+    if trace.unkept is some(value) { @keep(start, path, value, edit budget) }
+    trace.unkept = none
+
     budget.spend(2)
     edit visit = visits[visits.size - 1]
     link = pool.links[giver].get(visit.next_link) else {
@@ -124,23 +187,23 @@ fn Lister.trace_from(
     value = visit.value + link.value
     person = link.receiver
     if start.kind is :circle and person == start.person and path.size >= shortest {
-      @keep(start, path, value, edit budget)
+      trace.unkept = value
     }
 
     if @is_on_path[person] { continue }
     needed = @people_needed(start, person, far) else continue
     if path.size + needed > start.longest {
-      may_go_on = true
+      trace.may_go_on = true
       continue
     }
 
     @is_on_path[person] = true
     path.push(person)
     visits.push(Visit { next_link: 0, value })
-    if start.kind is :chain and path.size >= shortest { @keep(start, path, value, edit budget) }
+    if start.kind is :chain and path.size >= shortest { trace.unkept = value }
   }
 
-  may_go_on
+  for person in trace.near { @distances[person] = none }
 }
 
 fn Lister.keep(edit self, start: Start, path: [u32], value: Int, edit budget: Budget)
@@ -162,30 +225,24 @@ fn Lister.may_join_circle(self, start: Start, person: u32) -> Bool {
 
 // Searches backward from a circle's start, for half of its length. Returns the least distance that
 // anyone who wasn't reached could have, or none if they have no way back.
-fn Lister.measure_distances(edit self, start: Start, edit budget: Budget) -> Int?
+fn Lister.measure_distances(edit self, start: Start, edit trace: Trace, edit budget: Budget) -> Int?
     fails OutOfBudget {
   claim budget.left + steps_paid() == old budget.left
   claim offers_weighed() <= old budget.left - budget.left
 
-  for person in @near { @distances[person] = none }
-  @near = [start.person]
+  while trace.near.get(trace.expanded) is some(person) {
+    distance = (@distances[person] else 0) + 1  // Only the start has none.
+    if distance > start.longest / 2 { return distance }
 
-  var expanded = 0
-  for distance in 1..=start.longest / 2 {
-    reached = @near.size
-    for at in expanded..reached {
-      budget.spend(@givers.successors(@near[at]).size)
-      for giver in @givers.successors(@near[at]) {
-        if @may_join_circle(start, giver) and @distances[giver] is none {
-          @distances[giver] = distance
-          @near.push(giver)
-        }
+    budget.spend(@givers.successors(person).size)
+    trace.expanded += 1
+    for giver in @givers.successors(person) {
+      if @may_join_circle(start, giver) and @distances[giver] is none {
+        @distances[giver] = distance
+        trace.near.push(giver)
       }
     }
-
-    if @near.size == reached { return none }
-    expanded = reached
   }
 
-  start.longest / 2 + 1
+  none
 }

@@ -2,7 +2,7 @@
 
 import ./budget { Budget, OutOfBudget, default_budget, needed_more_than, steps_paid }
 import ./ledger { Booking, Ledger }
-import ./listing { list_candidates, steps_per_member }
+import ./listing { all_candidates, steps_per_member }
 import ./offer_edits { are_in_step, remove_offer, remove_offers_of, set_offer }
 import ./plan { Plan, are_separate, follows_the_rules, keeps_all }
 import ./planner { budget_ran_out, propose, quality_is_true, search_finished }
@@ -10,6 +10,7 @@ import ./pool { Pool }
 import ./relaxation { Relaxation }
 import ./roster { Roster }
 import ./search { Search }
+import ./sections { place_offers }
 import ./swap { Handover, Swap }
 import ./terms {
   BadOffer, Offer, Refusal, Terms, are_consistent, are_values_of, is_named_in, values_of,
@@ -183,7 +184,7 @@ pub fn Market.plan(self, budget: Size = default_budget) -> Plan uses nothing {
   // `Search.advance` is proved to pay for each round.
   claim never uses Relaxation.improve except [Search.advance]
 
-  plan = propose(@terms, @ledger, budget)
+  plan = propose(@terms, place_offers(@people, @terms.values.size), @ledger, budget)
   if not follows_the_rules(plan.swaps, @terms, @ledger) { panic("the search broke a rule") }
   plan
 }
@@ -199,12 +200,10 @@ pub fn Market.candidates(self, budget: Size = default_budget) -> List<Swap> fail
   // The budget limits the size of the answer.
   claim if succeeds { 100 * result.sum(swap => swap.people.size) <= budget }
 
-  pool = Pool.new(@terms, @ledger)
+  pool = Pool.new(@terms, place_offers(@people, @terms.values.size), @ledger)
   var steps = Budget.new(budget)
-  listing = list_candidates(pool, edit steps)
-  if not listing.is_complete { fail OutOfBudget {} }
+  found = all_candidates(pool, edit steps)
 
-  found = listing.candidates
   var swaps = List<Swap>()
   for id in 0..found.count() {
     invariant steps.left + steps_paid() == budget and not Budget.spend failed _

@@ -8,6 +8,7 @@ import ./listing { list_candidates }
 import ./plan { Plan, Quality, total_value }
 import ./pool { Pool }
 import ./search { Search }
+import ./sections { PlacedOffer }
 import ./swap { Swap }
 import ./terms { Terms }
 
@@ -24,7 +25,7 @@ data Attempt { has_listed_all: Bool, has_searched_all: Bool, has_added: Bool, ce
 pub spec fn search_finished() -> Bool {
   list_candidates.calls.size == 1
     and take_turns.calls.size == 1
-    and (every list_candidates returned listing { listing.is_complete })
+    and (every list_candidates returned listing { listing.is_complete() })
     and every take_turns(searches, _) returned _ {
       every search in searches { search.is_finished() }
     }
@@ -32,7 +33,7 @@ pub spec fn search_finished() -> Bool {
 
 // Whether some work didn't fit in the budget, or in a third of it if a listing was cut short.
 pub spec fn budget_ran_out(steps: Int) -> Bool {
-  has_listed_all = every list_candidates returned listing { listing.is_complete }
+  has_listed_all = every list_candidates returned listing { listing.is_complete() }
   needed_more_than((if has_listed_all { steps } else { steps / 3 }) - steps_paid())
 }
 
@@ -41,13 +42,13 @@ pub spec fn budget_ran_out(steps: Int) -> Bool {
 pub spec fn quality_is_true(plan: Plan, terms: Terms, confirmed: [Swap]) -> Bool {
   most = if plan.quality is :unfinished(ceiling) { ceiling } else { plan.value }
   most_added = most - confirmed.sum(swap => terms.worth(swap))
-  (any list_candidates returned listing { not listing.is_complete })
+  (any list_candidates returned listing { not listing.is_complete() })
     or (list_candidates called
       and every list_candidates returned listing { listing.candidates.have_ceiling(most_added) })
 }
 
 // The plan has the confirmed swaps along with the new ones.
-pub fn propose(terms: Terms, confirmed: Ledger, steps: Size) -> Plan {
+pub fn propose(terms: Terms, offers: [PlacedOffer], confirmed: Ledger, steps: Size) -> Plan {
   claim (result.quality is :best) == search_finished()
   claim result.quality is :best or budget_ran_out(steps)
   claim quality_is_true(result, terms, confirmed.swaps())
@@ -55,12 +56,12 @@ pub fn propose(terms: Terms, confirmed: Ledger, steps: Size) -> Plan {
   claim steps_paid() <= steps
 
   // Only the first reading of the offers is free.
-  claim before add_swaps(_, _, _) {
+  claim before add_swaps(_, _, _, _) {
     not add_swaps called or (last Budget.spend returned paid and paid >= 30 * terms.values.size)
   }
 
   var budget = Budget.new(steps), draft = copy confirmed
-  first = add_swaps(terms, edit draft, edit budget)
+  first = add_swaps(terms, offers, edit draft, edit budget)
 
   // If there were too many candidates to list, the people who are left over may still have some.
   // There are fewer of them each time, so the listing reaches longer circles, and the chains grow.
@@ -71,19 +72,19 @@ pub fn propose(terms: Terms, confirmed: Ledger, steps: Size) -> Plan {
     invariant if first.has_listed_all {
       every list_candidates returned listing { listing.candidates.have_ceiling(first.ceiling) }
     } else {
-      any list_candidates returned listing { not listing.is_complete }
+      any list_candidates returned listing { not listing.is_complete() }
     }
 
     invariant budget.left + steps_paid() == steps
     invariant (first.has_listed_all and first.has_searched_all) or budget_ran_out(steps)
 
     budget.spend(terms.values.size * steps_per_offer) catch OutOfBudget(_) { break }
-    latest = add_swaps(terms, edit draft, edit budget)
+    latest = add_swaps(terms, offers, edit draft, edit budget)
   }
 
   // An attempt adds little if a few people's candidates use up its listing.
   if not latest.has_listed_all {
-    fill_in(terms, edit draft, edit budget) catch OutOfBudget(_) {}
+    fill_in(terms, offers, edit draft, edit budget) catch OutOfBudget(_) {}
   }
 
   // Only the first attempt had every choice open to it.
@@ -111,19 +112,24 @@ fn Attempt.quality(self, confirmed_value: Int) -> Quality {
 }
 
 // Adds the best swaps that it finds for the people whom the draft leaves free.
-fn add_swaps(terms: Terms, edit draft: Ledger, edit budget: Budget) -> Attempt {
+fn add_swaps(
+  terms: Terms,
+  offers: [PlacedOffer],
+  edit draft: Ledger,
+  edit budget: Budget,
+) -> Attempt {
   claim (result.has_listed_all and result.has_searched_all) == search_finished()
   claim if result.has_listed_all {
     every list_candidates returned listing { listing.candidates.have_ceiling(result.ceiling) }
   } else {
-    any list_candidates returned listing { not listing.is_complete }
+    any list_candidates returned listing { not listing.is_complete() }
   }
 
   claim budget.left + steps_paid() == old budget.left
   claim (result.has_listed_all and result.has_searched_all) or budget_ran_out(old budget.left)
   claim before list_candidates(_, part) { part.left == old budget.left / 3 }
 
-  pool = Pool.new(terms, draft)
+  pool = Pool.new(terms, offers, draft)
 
   // Candidates are of little use without steps to search them, and a listing that's cut short needs
   // another attempt after it.
@@ -131,7 +137,7 @@ fn add_swaps(terms: Terms, edit draft: Ledger, edit budget: Budget) -> Attempt {
   groups = separate_groups(listing.candidates)
   var searches = groups.map(group => Search.new(group.candidates))
   budget.with_part(
-    if listing.is_complete { 1 } else { 2 },
+    if listing.is_complete() { 1 } else { 2 },
     (edit part) => take_turns(edit searches, edit part),
   )
 
@@ -146,11 +152,11 @@ fn add_swaps(terms: Terms, edit draft: Ledger, edit budget: Budget) -> Attempt {
   }
 
   Attempt {
-    has_listed_all: listing.is_complete,
+    has_listed_all: listing.is_complete(),
     has_searched_all: searches.all(search => search.is_finished()),
     has_added: not searches.is_empty(),
     // A search's ceiling says nothing about candidates that it wasn't given.
-    ceiling: if listing.is_complete {
+    ceiling: if listing.is_complete() {
       searches.sum(search => search.ceiling())
     } else {
       pool.ceiling()
@@ -159,14 +165,15 @@ fn add_swaps(terms: Terms, edit draft: Ledger, edit budget: Budget) -> Attempt {
 }
 
 // Adds any swaps that fit among the people whom the draft leaves free, without comparing them.
-fn fill_in(terms: Terms, edit draft: Ledger, edit budget: Budget) fails OutOfBudget {
+fn fill_in(terms: Terms, offers: [PlacedOffer], edit draft: Ledger, edit budget: Budget)
+    fails OutOfBudget {
   claim budget.left + steps_paid() == old budget.left
-  claim before Pool.new(_, _) {
+  claim before Pool.new(_, _, _) {
     last Budget.spend returned paid and paid >= 30 * terms.values.size
   }
 
   budget.spend(terms.values.size * steps_per_offer)
-  pool = Pool.new(terms, draft)
+  pool = Pool.new(terms, offers, draft)
   for fit in first_fits(pool, edit budget) {
     draft.book(Booking { swap: pool.swap_of(fit.kind, fit.members, draft) })
   }

@@ -51,6 +51,9 @@ pub fn Roster.new() -> Roster {
 
 pub fn Roster.has(self, person: Str) -> Bool { @newest.has(person) }
 
+// The number of the person who is mentioned at this position.
+pub fn Roster.number_at(self, at: Size) -> u32 { @mentions[at].person }
+
 pub fn Roster.add(edit self, person: Str) {
   claim every other: Text { @has(other) == (other == person or (old self).has(other)) }
   claim @mention_count() == (old self).mention_count()
