@@ -24,9 +24,9 @@ data Attempt { has_listed_all: Bool, has_searched_all: Bool, has_added: Bool, ce
 // Whether the candidates were listed once and in full, and every group's search ran to its end.
 pub spec fn search_finished() -> Bool {
   list_candidates.calls.size == 1
-    and take_turns.calls.size == 1
+    and share_turns.calls.size == 1
     and (every list_candidates returned listing { listing.is_complete() })
-    and every take_turns(searches, _) returned _ {
+    and every share_turns(searches, _, _, _) returned _ {
       every search in searches { search.is_finished() }
     }
 }
@@ -136,9 +136,15 @@ fn add_swaps(
   listing = budget.with_part(3, (edit part) => list_candidates(pool, edit part))
   groups = separate_groups(listing.candidates)
   var searches = groups.map(group => Search.new(group.candidates))
+  sections = groups.map(group => pool.sections[group.people[0]])
   budget.with_part(
     if listing.is_complete() { 1 } else { 2 },
-    (edit part) => take_turns(edit searches, edit part),
+    (edit part) => share_turns(
+      edit searches,
+      List.filled_by(groups.size, at => at),
+      sections,
+      edit part,
+    ),
   )
 
   proof ceilings_add_up(groups, searches.map(search => search.ceiling()), listing.candidates)
@@ -179,20 +185,48 @@ fn fill_in(terms: Terms, offers: [PlacedOffer], edit draft: Ledger, edit budget:
   }
 }
 
-// The searches take turns, so that a hard group can't use up the budget of the easy ones.
-fn take_turns(edit searches: [Search], edit budget: Budget) {
-  claim budget.left + steps_paid() == old budget.left
-  claim (every search in searches { search.is_finished() }) or needed_more_than(budget.left)
-  claim every at, before in old searches {
+spec fn have_finished(searches: [Search], chosen: [Int]) -> Bool {
+  every at, search in searches {
+    if chosen.has(at) { search.is_finished() }
+  }
+}
+
+spec fn have_only_advanced(earlier: [Search], searches: [Search]) -> Bool {
+  searches.size == earlier.size and every at, before in earlier {
     identical(searches[at].candidates, before.candidates)
       and if before.has_lost_nothing() { searches[at].has_lost_nothing() }
   }
+}
+
+// Runs the chosen searches. Each section gets as many steps as any other, however many searches it
+// has and however costly their rounds are.
+fn share_turns(edit searches: [Search], chosen: [Int], sections: [Size], edit budget: Budget) {
+  claim budget.left + steps_paid() == old budget.left
+  claim have_finished(searches, chosen) or needed_more_than(budget.left)
+  claim have_only_advanced(old searches, searches)
+
+  by_section = chosen.group_by(at => sections[at])
+  budget.share_equally(by_section.size, (position, edit share) => {
+    own = by_section.value_at(position)
+    take_turns(edit searches, own, edit share)
+    own.all(at => searches[at].is_finished())
+  })
+
+  take_turns(edit searches, chosen, edit budget)
+}
+
+// The searches take turns, so that a hard group can't use up the budget of the easy ones.
+fn take_turns(edit searches: [Search], chosen: [Int], edit budget: Budget) {
+  claim budget.left + steps_paid() == old budget.left
+  claim have_finished(searches, chosen) or needed_more_than(budget.left)
+  claim have_only_advanced(old searches, searches)
 
   var waiting = Deque<Int>()
-  for at in 0..searches.size { waiting.push_back(at) }
+  for at in chosen { waiting.push_back(at) }
   while waiting.pop_front() is some(at) {
-    invariant needed_more_than(budget.left)
-      or every other, search in searches { search.is_finished() or waiting.items().has(other) }
+    invariant needed_more_than(budget.left) or every other, search in searches {
+      if chosen.has(other) { search.is_finished() or waiting.items().has(other) }
+    }
 
     if searches[at].is_finished() { continue }
 
