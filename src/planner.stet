@@ -19,7 +19,14 @@ const steps_per_offer = 30
 const fill_in_share = 5
 
 // `ceiling` is the most that any plan could add to the draft that the attempt started from.
-data Attempt { has_listed_all: Bool, has_searched_all: Bool, has_added: Bool, ceiling: Int }
+data Attempt {
+  has_listed_all: Bool,
+  has_searched_all: Bool,
+  ceiling: Int,
+  // The sections whose listing was cut short, and those that were given some swap.
+  crowded: Set<Size>,
+  served: Set<Size>,
+}
 
 // Whether the candidates were listed once and in full, and every group's search ran to its end.
 pub spec fn search_finished() -> Bool {
@@ -56,35 +63,14 @@ pub fn propose(terms: Terms, offers: [PlacedOffer], confirmed: Ledger, steps: Si
   claim steps_paid() <= steps
 
   // Only the first reading of the offers is free.
-  claim before add_swaps(_, _, _, _) {
-    not add_swaps called or (last Budget.spend returned paid and paid >= 30 * terms.values.size)
+  claim before Pool.new(_, read_offers, _) {
+    not Pool.new called or (last Budget.spend returned paid and paid >= 30 * read_offers.size)
   }
 
   var budget = Budget.new(steps), draft = copy confirmed
   first = add_swaps(terms, offers, edit draft, edit budget)
-
-  // If there were too many candidates to list, the people who are left over may still have some.
-  // There are fewer of them each time, so the listing reaches longer circles, and the chains grow.
-  var latest = first
-  while latest.has_added and not latest.has_listed_all and budget.left > steps / fill_in_share {
-    invariant (first.has_listed_all and first.has_searched_all) == search_finished()
-    invariant list_candidates called and if first.has_listed_all { latest == first }
-    invariant if first.has_listed_all {
-      every list_candidates returned listing { listing.candidates.have_ceiling(first.ceiling) }
-    } else {
-      any list_candidates returned listing { not listing.is_complete() }
-    }
-
-    invariant budget.left + steps_paid() == steps
-    invariant (first.has_listed_all and first.has_searched_all) or budget_ran_out(steps)
-
-    budget.spend(terms.values.size * steps_per_offer) catch OutOfBudget(_) { break }
-    latest = add_swaps(terms, offers, edit draft, edit budget)
-  }
-
-  // An attempt adds little if a few people's candidates use up its listing.
-  if not latest.has_listed_all {
-    fill_in(terms, offers, edit draft, edit budget) catch OutOfBudget(_) {}
+  if not first.has_listed_all {
+    serve_crowds(terms, offers, first, steps / fill_in_share, edit draft, edit budget)
   }
 
   // Only the first attempt had every choice open to it.
@@ -160,7 +146,8 @@ fn add_swaps(
   Attempt {
     has_listed_all: listing.is_complete(),
     has_searched_all: searches.all(search => search.is_finished()),
-    has_added: not searches.is_empty(),
+    crowded: listing.cut_short,
+    served: Set.of(sections),
     // A search's ceiling says nothing about candidates that it wasn't given.
     ceiling: if listing.is_complete() {
       searches.sum(search => search.ceiling())
@@ -170,15 +157,67 @@ fn add_swaps(
   }
 }
 
+// Goes on with the sections that had too many candidates to list. Each in turn may use an equal
+// share of what's left, and keeps an equal share of `reserve` for filling in. The larger ones come
+// last, so that they get what the smaller ones didn't need.
+fn serve_crowds(
+  terms: Terms,
+  offers: [PlacedOffer],
+  first: Attempt,
+  reserve: Size,
+  edit draft: Ledger,
+  edit budget: Budget,
+) {
+  claim budget.left + steps_paid() == old budget.left
+
+  crowded = offers.filter(offer => first.crowded.has(offer.section))
+  crowds = crowded.group_by(offer => offer.section).values().sorted_by(own => own.size)
+  for at, own in crowds {
+    was_served = first.served.has(own[0].section)
+    budget.with_part(crowds.size - at, (edit part) => {
+      serve_leftovers(
+        terms,
+        own,
+        was_served,
+        reserve / crowds.size,
+        edit draft,
+        edit part,
+      ) catch OutOfBudget(_) {}
+    })
+  }
+}
+
+// The people who are left over in a crowded section may still have some candidates. There are fewer
+// of them each time, so the listing reaches longer circles, and the chains grow.
+fn serve_leftovers(
+  terms: Terms,
+  offers: [PlacedOffer],
+  was_served: Bool,
+  reserve: Size,
+  edit draft: Ledger,
+  edit budget: Budget,
+) fails OutOfBudget {
+  claim budget.left + steps_paid() == old budget.left
+
+  var has_added = was_served
+  while has_added and budget.left > reserve {
+    budget.spend(offers.size * steps_per_offer)
+    latest = add_swaps(terms, offers, edit draft, edit budget)
+    if latest.has_listed_all { return }
+    has_added = not latest.served.is_empty()
+  }
+
+  // An attempt adds little if a few people's candidates use up its listing.
+  fill_in(terms, offers, edit draft, edit budget)
+}
+
 // Adds any swaps that fit among the people whom the draft leaves free, without comparing them.
 fn fill_in(terms: Terms, offers: [PlacedOffer], edit draft: Ledger, edit budget: Budget)
     fails OutOfBudget {
   claim budget.left + steps_paid() == old budget.left
-  claim before Pool.new(_, _, _) {
-    last Budget.spend returned paid and paid >= 30 * terms.values.size
-  }
+  claim before Pool.new(_, _, _) { last Budget.spend returned paid and paid >= 30 * offers.size }
 
-  budget.spend(terms.values.size * steps_per_offer)
+  budget.spend(offers.size * steps_per_offer)
   pool = Pool.new(terms, offers, draft)
   for fit in first_fits(pool, edit budget) {
     draft.book(Booking { swap: pool.swap_of(fit.kind, fit.members, draft) })
