@@ -18,15 +18,21 @@ const steps_per_offer = 30
 // Once only one step in this many is left, the rest go to filling in the plan.
 const fill_in_share = 5
 
-// `ceiling` is the most that any plan could add to the draft that the attempt started from.
+// The searches of one listing of a pool's candidates.
 data Attempt {
-  has_listed_all: Bool,
-  has_searched_all: Bool,
-  ceiling: Int,
-  // The sections whose listing was cut short, and those that were given some swap.
+  pool: Pool,
+  searches: List<Search>,
+  // For each search, its people's numbers in the pool, and their section.
+  people: List<List<u32>>,
+  sections: List<Size>,
+  // The sections whose listing was cut short.
   crowded: Set<Size>,
-  served: Set<Size>,
+  has_searched_all: Bool,
+  // The most that any plan could add to the draft that the pool came from.
+  ceiling: Int,
 }
+
+fn Attempt.has_listed_all(self) -> Bool { @crowded.is_empty() }
 
 // Whether the candidates were listed once and in full, and every group's search ran to its end.
 pub spec fn search_finished() -> Bool {
@@ -68,19 +74,27 @@ pub fn propose(terms: Terms, offers: [PlacedOffer], confirmed: Ledger, steps: Si
   }
 
   var budget = Budget.new(steps), draft = copy confirmed
-  first = add_swaps(terms, offers, edit draft, edit budget)
-  if not first.has_listed_all {
+  var first = Attempt.new(Pool.new(terms, offers, draft), edit budget)
+
+  // Only the first attempt has every choice open to it.
+  confirmed_value = total_value(confirmed.swaps(), terms)
+  (quality, ceiling) = (first.quality(confirmed_value), first.ceiling)
+
+  listed_in_full = first.search_positions(is_crowded: false)
+  if not first.has_listed_all() {
+    first.add_swaps(first.search_positions(is_crowded: true), edit draft)
     serve_crowds(terms, offers, first, steps / fill_in_share, edit draft, edit budget)
+
+    // The other sections get whatever the crowds didn't use.
+    share_turns(edit first.searches, listed_in_full, first.sections, edit budget)
   }
 
-  // Only the first attempt had every choice open to it.
-  confirmed_value = total_value(confirmed.swaps(), terms)
-  quality = first.quality(confirmed_value)
+  first.add_swaps(listed_in_full, edit draft)
 
   // The ceiling is proved, but turning the search's answer back into swaps isn't.
   swaps = draft.swaps()
   value = total_value(swaps, terms)
-  if quality is :best and value != confirmed_value + first.ceiling {
+  if quality is :best and value != confirmed_value + ceiling {
     panic("a best plan isn't worth what its search found")
   }
 
@@ -88,34 +102,26 @@ pub fn propose(terms: Terms, offers: [PlacedOffer], confirmed: Ledger, steps: Si
 }
 
 fn Attempt.quality(self, confirmed_value: Int) -> Quality {
-  claim (result is :best) == (@has_listed_all and @has_searched_all)
+  claim (result is :best) == (@has_listed_all() and @has_searched_all)
 
-  if @has_listed_all and @has_searched_all {
+  if @has_listed_all() and @has_searched_all {
     :best
   } else {
     :unfinished(confirmed_value + @ceiling)
   }
 }
 
-// Adds the best swaps that it finds for the people whom the draft leaves free.
-fn add_swaps(
-  terms: Terms,
-  offers: [PlacedOffer],
-  edit draft: Ledger,
-  edit budget: Budget,
-) -> Attempt {
-  claim (result.has_listed_all and result.has_searched_all) == search_finished()
-  claim if result.has_listed_all {
+fn Attempt.new(take pool: Pool, edit budget: Budget) -> Attempt {
+  claim (result.has_listed_all() and result.has_searched_all) == search_finished()
+  claim if result.has_listed_all() {
     every list_candidates returned listing { listing.candidates.have_ceiling(result.ceiling) }
   } else {
     any list_candidates returned listing { not listing.is_complete() }
   }
 
   claim budget.left + steps_paid() == old budget.left
-  claim (result.has_listed_all and result.has_searched_all) or budget_ran_out(old budget.left)
+  claim (result.has_listed_all() and result.has_searched_all) or budget_ran_out(old budget.left)
   claim before list_candidates(_, part) { part.left == old budget.left / 3 }
-
-  pool = Pool.new(terms, offers, draft)
 
   // Candidates are of little use without steps to search them, and a listing that's cut short needs
   // another attempt after it.
@@ -123,37 +129,43 @@ fn add_swaps(
   groups = separate_groups(listing.candidates)
   var searches = groups.map(group => Search.new(group.candidates))
   sections = groups.map(group => pool.sections[group.people[0]])
+  all = List.filled_by(searches.size, at => at)
   budget.with_part(
     if listing.is_complete() { 1 } else { 2 },
-    (edit part) => share_turns(
-      edit searches,
-      List.filled_by(groups.size, at => at),
-      sections,
-      edit part,
-    ),
+    (edit part) => share_turns(edit searches, all, sections, edit part),
   )
 
   proof ceilings_add_up(groups, searches.map(search => search.ceiling()), listing.candidates)
 
-  for at, search in searches {
-    for id in search.best_topped_up().chosen {
-      members = search.candidates.members(id).map(person => groups[at].people[person])
-      swap = pool.swap_of(search.candidates.kind(id), members, draft)
-      draft.book(Booking { is_open: swap.kind is :chain, swap })
-    }
-  }
-
   Attempt {
-    has_listed_all: listing.is_complete(),
     has_searched_all: searches.all(search => search.is_finished()),
-    crowded: listing.cut_short,
-    served: Set.of(sections),
     // A search's ceiling says nothing about candidates that it wasn't given.
     ceiling: if listing.is_complete() {
       searches.sum(search => search.ceiling())
     } else {
       pool.ceiling()
     },
+    pool,
+    searches,
+    people: groups.map(group => group.people),
+    sections,
+    crowded: listing.cut_short,
+  }
+}
+
+fn Attempt.search_positions(self, is_crowded: Bool) -> List<Int> {
+  List.filled_by(@searches.size, at => at).filter(at => @crowded.has(@sections[at]) == is_crowded)
+}
+
+// Adds the best swaps that the chosen searches have found.
+fn Attempt.add_swaps(self, chosen: [Int], edit draft: Ledger) {
+  for at in chosen {
+    search = @searches[at]
+    for id in search.best_topped_up().chosen {
+      members = search.candidates.members(id).map(person => @people[at][person])
+      swap = @pool.swap_of(search.candidates.kind(id), members, draft)
+      draft.book(Booking { is_open: swap.kind is :chain, swap })
+    }
   }
 }
 
@@ -170,10 +182,11 @@ fn serve_crowds(
 ) {
   claim budget.left + steps_paid() == old budget.left
 
+  served = Set.of(first.sections)
   crowded = offers.filter(offer => first.crowded.has(offer.section))
   crowds = crowded.group_by(offer => offer.section).values().sorted_by(own => own.size)
   for at, own in crowds {
-    was_served = first.served.has(own[0].section)
+    was_served = served.has(own[0].section)
     budget.with_part(crowds.size - at, (edit part) => {
       serve_leftovers(
         terms,
@@ -202,9 +215,10 @@ fn serve_leftovers(
   var has_added = was_served
   while has_added and budget.left > reserve {
     budget.spend(offers.size * steps_per_offer)
-    latest = add_swaps(terms, offers, edit draft, edit budget)
-    if latest.has_listed_all { return }
-    has_added = not latest.served.is_empty()
+    latest = Attempt.new(Pool.new(terms, offers, draft), edit budget)
+    latest.add_swaps(List.filled_by(latest.searches.size, at => at), edit draft)
+    if latest.has_listed_all() { return }
+    has_added = not latest.searches.is_empty()
   }
 
   // An attempt adds little if a few people's candidates use up its listing.

@@ -136,3 +136,16 @@ test "a group can use the shares that many others don't" (seed: u32) {
   budget = steps_needed(market_of(ward, ward.offers)) + steps_needed(market_of(ward, pairs))
   expect market_of(ward, interleaved(edit rng, ward.offers, pairs)).plan(budget).quality is :best
 }
+
+test "a hard search gets the steps that were kept for a crowd, if the crowd doesn't use them" {
+  var rng = random.new(0)
+  ward = crowd(60, "w")
+    .filter(_ => rng.chance(0.2))
+    .map(offer => Offer { ..offer, value: u32(rng.between(1, 100)) })
+
+  // The ward needs more than the third of the budget that the searches get at first.
+  alone = Market.new(ward, 3)
+  best = alone.plan().value
+  expect alone.plan(budget: 5_000_000).value < best
+  expect Market.new(crowd(100) + ward, 3).plan(budget: 14_000_000).value == best + 100
+}
