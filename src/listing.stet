@@ -100,6 +100,8 @@ pub fn list_candidates(pool: Pool, edit budget: Budget) -> Listing {
 
   var cut_short = Set<Size>()
   for at, edit agenda in agendas {
+    invariant cut_short.is_empty() or needed_more_than(budget.left)
+
     lister.list_by_length(pool, edit agenda, edit budget) catch OutOfBudget(_) {
       cut_short.add(sections.key_at(at))
     }
@@ -132,8 +134,10 @@ fn Lister.new(pool: Pool) -> Lister {
 fn Lister.list_by_length(edit self, pool: Pool, edit agenda: Agenda, edit budget: Budget)
     fails OutOfBudget {
   claim fails == Budget.spend failed _
+  claim if fails { needed_more_than(budget.left) }
   claim budget.left + steps_paid() == old budget.left
   claim offers_weighed() <= old budget.left - budget.left
+  claim 100 * (@found.member_count() - (old @found).member_count()) <= old budget.left - budget.left
 
   while agenda.passes.first() is some(Pass { start, shortest }) {
     longest = min(shortest + shortest / 8, start.longest)
