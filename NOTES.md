@@ -24,6 +24,8 @@
 12. Changing a limit changes no offer, no donor and no record of a done swap.
 13. A program that imports the package can be released, whichever calls it makes.
 14. Offers that no longer stand use none of my budget.
+15. My small group's swaps are worth no less because a separate crowd shares the market. README.md says
+    how small.
 
 ## Other rules
 - Names are compared byte for byte, so "Ann" and "ann" are two people.
@@ -42,6 +44,7 @@
   can depend on the order of the offers.
 - Plans and candidates write a circle from its first name in byte order. A confirmed circle stays as
   it was written, and the same circle written from another of its people is refused as an overlap.
+- People in confirmed swaps still link a group by their standing offers, when the budget is shared.
 - A plan that reaches its ceiling is still `unfinished` if some candidates weren't listed.
 - A withdrawal from a chain releases everyone after that person, even a donor who could go on alone.
 - A chain that a withdrawal has cut can no longer be continued once it's confirmed again, whether

@@ -60,8 +60,19 @@ The package does no input or output. To restore a market, make it again and repe
 ## The budget
 A budget counts steps and not time, so a call always gives the same answer. The default is a billion
 steps, which usually takes up to a few seconds and a few hundred MB. Markets of a million offers have
-taken 11 s or 1 GB, and `candidates` needs more memory if the names are long. In a plan, listing the
-candidates may use a third of the budget. Reading the offers once, and checking the plan, aren't counted.
+taken 11 s or 1 GB, and `candidates` needs more memory if the names are long. Reading the offers
+once, and checking the plan, aren't counted. Offers that no longer stand cost nothing.
+
+A group of people is separate if no standing offer links it to anyone else. A plan shares its budget
+among the separate groups in three stages:
+1. Listing the candidates may use a third of the budget.
+2. Searching among them may use the rest, or half of the rest if some group had too many to list.
+3. The groups that had too many try again, in order of how few offers they have. Each may use an equal
+   share of what's left at its turn. The other groups' searches then get whatever remains.
+
+In each of the first two stages every group gets an equal share, whatever its size, and what it doesn't
+use goes to the groups that need more. So if a third of an equal share would give a group its best plan
+alone, it gets swaps worth as much in any company, whatever the order of the offers.
 
 These are from bench/main.stet, with the default budget and random values from 1 to 100.
 
@@ -75,9 +86,10 @@ These are from bench/main.stet, with the default budget and random values from 1
 | 50,000, in groups of 20 | 3 | 4 | best | 0.4 s |
 | 1,000 | 4 | 50 | 43% below its ceiling | 1 s |
 
-It's meant for short swaps, as the last row shows. When there are too many candidates to list, it
+It's meant for short swaps, as the last row shows. When a group has too many candidates to list, it
 plans with the shortest ones, and then tries again on the people who are left over. If that finds
-nothing, or only a fifth of the budget is left, it gives the rest the first swaps that fit.
+nothing, or the group is down to its share of the budget's last fifth, it gives the rest the first swaps
+that fit.
 
 ## What's proved, checked and tested
 The proofs are about calls that return or fail. None says that a call ends, or that it doesn't panic.
@@ -120,8 +132,8 @@ checks are proved to let through only plans in which:
 
 **Proved of a plan:**
 - Its `value` is the sum of the offers that it uses.
-- It's called best exactly when the listing was complete, and the search of every separate group of
-  people finished.
+- It's called best exactly when the listing was complete, and every search among the candidates
+  finished.
 - It's unfinished only if some work didn't fit in the budget, or in a third of it if the listing was
   cut short. So a budget that's enough for `candidates` may not be enough for a best plan.
 - If the listing was complete, no other choice among the listed candidates beats a best plan, or an
@@ -137,7 +149,7 @@ plan into an unfinished one that's worth much less.
   each candidate that it keeps. `candidates` returns at most one name for each 100 steps of its budget.
 - Each round of the search first pays at least 8 steps for each person in each candidate that it still
   considers.
-- Trying again on the people left over first pays at least 30 steps for each offer in the market. So
+- Trying again on the people left over first pays at least 30 steps for each offer that it reads. So
   does filling in, which gives the rest the first swaps that fit.
 
 **Only tested,** mostly against exhaustive search on small random markets, before and after
@@ -146,6 +158,8 @@ every kind of change:
   plan beats a best one" rests on this, and so does a plan's making full use of a higher limit.
 - The ceiling is true when the listing was cut short.
 - The search's plans pass the checks.
+- How the budget is shared: a small group gets as much beside crowds as alone, pays to read only its own
+  offers, and can use the shares that others don't.
 - The default budget is enough to list a small market's candidates, and to find its best plan. The
   proofs would allow a call that charged too much for its work, and so always ran out.
 - Which offers stand: `offers()` lists, and `take_back` finds, every offer that hasn't ended.
@@ -154,5 +168,6 @@ every kind of change:
 - `offers()` and `donors()` are in byte order, with no repeats.
 - Changes stay fast in a large market, for a person with very many offers, beside a very long swap,
   and among very many confirmed swaps.
+- A separate project that makes every call can be released, with none of the package's claims to prove.
 
 How much time and memory a step takes is only measured.
