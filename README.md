@@ -57,6 +57,18 @@ Setting a limit reads one entry for each different kind and length among the con
 
 The package does no input or output. To restore a market, make it again and repeat its changes in order.
 
+## Mark a swap before anyone in it withdraws
+The market can't know whether items have changed hands, so a withdrawal says that the person's confirmed
+swap didn't take place. `mark_done` then refuses that swap, and its other people are planned again. So
+once a swap has taken place, call `mark_done` first, and `withdraw` afterwards.
+
+If it's too late, the swap can't be recorded, but you can keep the others' items out of later plans. Do
+this before you confirm anything else, since an offer in a confirmed swap can't be taken back:
+1. If the start of a chain is still confirmed, mark it as done as it stands.
+2. `take_back` every offer to or from the swap's other people. `offers()` lists them.
+
+Those people can come back with new offers, which they couldn't if you withdrew them too.
+
 ## The budget
 A budget counts steps and not time, so a call always gives the same answer. The default is a billion
 steps, which usually takes up to a few seconds and a few hundred MB. Markets of a million offers have

@@ -563,7 +563,8 @@ pub fn Market.mark_done(edit self, swap: Swap) fails NotConfirmed {
 
 // Takes a person out of every later plan, and ends their offers. If they were in a confirmed
 // circle, it's released. If they were in a confirmed chain, the handovers before them stay
-// confirmed, and a plan may continue the chain from there.
+// confirmed, and a plan may continue the chain from there. So a swap that has taken place has to be
+// marked as done first.
 pub fn Market.withdraw(edit self, person: Str) fails UnknownPerson {
   claim succeeds == @people.has(person)
   claim if fails refusal { refusal.name == person }

@@ -1,5 +1,5 @@
 import swaps { DoneSwap, Market, NotConfirmed, Swap }
-import ./shorthand { best, chain, circle, offers, people }
+import ./shorthand { best, chain, circle, handovers, offers, people }
 
 fn done(swap: Swap, value: Int) -> DoneSwap { DoneSwap { swap, value } }
 
@@ -70,4 +70,38 @@ test "marking ends every offer and donor among the swap's people, and no others"
   market.mark_done(circle("ab"))
   expect market.offers() == offers("xy yx") and market.donors() == ["x"]
   expect market.confirmed() == [circle("xy")]
+}
+
+fn with_confirmed_circle() -> Market {
+  var market = Market.new(offers("ab2 bc2 ca2 cb1"), 3)
+  market.confirm(circle("abc"))
+  market
+}
+
+test "a swap that's marked before a withdrawal stays done" {
+  var market = with_confirmed_circle()
+  market.mark_done(circle("abc"))
+  market.withdraw("a")
+  expect market.done() == [done(circle("abc"), 6)] and market.plan() == best([], 0)
+}
+
+test "after a withdrawal it's too late to mark, but the others' offers can be taken back" {
+  var market = with_confirmed_circle()
+  market.withdraw("a")
+  expect market.mark_done(circle("abc")) fails NotConfirmed { .. }
+  expect market.done() == [] and market.plan() == best([circle("bc")], 3)
+
+  market.take_back(handovers("bc cb"))
+  expect market.plan() == best([], 0)
+}
+
+test "if it's too late to mark a whole chain, the part before the withdrawal can be marked" {
+  var market = Market.new(offers("da ab bc ce ec ac"), 5, ["d"])
+  market.confirm(chain("dabce"))
+  market.withdraw("b")
+  expect market.mark_done(chain("dabce")) fails NotConfirmed { .. }
+
+  market.mark_done(chain("da"))
+  market.take_back(handovers("ce ec"))
+  expect market.offers() == [] and market.plan() == best([], 0)
 }
