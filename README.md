@@ -75,6 +75,14 @@ steps, which usually takes up to a few seconds and a few hundred MB. Markets of 
 taken 11 s or 1 GB, and `candidates` needs more memory if the names are long. Reading the offers
 once, and checking the plan, aren't counted. Offers that no longer stand cost nothing.
 
+The default budget is tested to be enough for a best plan in markets of up to 8 people, with crowds,
+ties, donors and limits of any length. Much larger markets often finish too, but that isn't promised: nine
+donors who all suit each other, with limits of 9, have too many chains to list.
+
+**An odd group that can only pair off may not finish.** Take 15 people who all suit each other at 10, with
+one offer at 11, and a limit of 2. They use the whole budget, and their plan of 141 is unfinished with a
+ceiling of 150, though 141 is the best.
+
 A group of people is separate if no standing offer links it to anyone else. A plan shares its budget
 among the separate groups in three stages:
 1. Listing the candidates may use a third of the budget.
@@ -172,7 +180,7 @@ every kind of change:
 - The search's plans pass the checks.
 - How the budget is shared: a small group gets as much beside crowds as alone, pays to read only its own
   offers, and can use the shares that others don't.
-- The default budget is enough to list a small market's candidates, and to find its best plan. The
+- The default budget is enough to list the candidates of up to 8 people, and to find their best plan. The
   proofs would allow a call that charged too much for its work, and so always ran out.
 - Which offers stand: `offers()` lists, and `take_back` finds, every offer that hasn't ended.
 - Filling in pays for the offers that it reads, and leaves no swap among the people who are still free
