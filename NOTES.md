@@ -1,11 +1,7 @@
 # Notes
 
 ## Open questions about the spec
-- **Should a limit be allowed to drop below a swap that's already confirmed?** The ticket on changing
-  limits names no refusal. But keeping that swap would break rule 3, and releasing or shortening it would
-  break rule 4, so the change is refused. A board that wants only pairs before a holiday has to wait until
-  its longer swaps are done. Letting them run out under their old limit would mean rewording rules 3 and
-  11, and SPEC.md's "No circle or chain exceeds its length limit".
+None.
 
 ## Rules that must always hold
 1. Unless I'm a donor, I give only if I also receive.
