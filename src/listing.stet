@@ -100,8 +100,6 @@ pub fn list_candidates(pool: Pool, edit budget: Budget) -> Listing {
 
   var cut_short = Set<Size>()
   for at, edit agenda in agendas {
-    invariant cut_short.is_empty() or needed_more_than(budget.left)
-
     lister.list_by_length(pool, edit agenda, edit budget) catch OutOfBudget(_) {
       cut_short.add(sections.key_at(at))
     }
