@@ -72,7 +72,7 @@ Those people can come back with new offers, which they couldn't if you withdrew 
 ## The budget
 A budget counts steps and not time, so a call always gives the same answer. The default is a billion
 steps, which usually takes up to a few seconds and a few hundred MB. Markets of a million offers have
-taken 11 s or 1 GB, and `candidates` needs more memory if the names are long. Reading the offers
+taken 17 s or 1.5 GB, and `candidates` needs more memory if the names are long. Reading the offers
 once, and checking the plan, aren't counted. Offers that no longer stand cost nothing.
 
 The default budget is tested to be enough for a best plan in markets of up to 8 people, with crowds,
