@@ -2,7 +2,7 @@
 
 import random
 import swaps { Market, Offer }
-import ./shorthand { circle, offers, rotating_shifts }
+import ./shorthand { circle, crowd, offers, rotating_shifts }
 
 test "everyone on rotating shifts is served, though one person's circles fill the listing" {
   expect Market.new(rotating_shifts(4, 30), 4).plan(budget: 20_000_000).value == 120
@@ -13,14 +13,22 @@ test "a crowd doesn't keep a separate circle out of the plan" {
   expect market.plan(budget: 20_000_000).swaps.has(circle("abcd"))
 }
 
+test "a crowded group after thousands of others is served, and keeps the plan from being best" {
+  var pairs = List<Offer>()
+  for pair in 0..3000 { pairs += crowd(2, "pair {pair}/") }
+
+  plan = Market.new(pairs + rotating_shifts(4, 30), 4).plan(budget: 20_000_000)
+  expect plan.value == 6120 and plan.quality == :unfinished(6120)
+}
+
 test "with a budget in proportion to people times offers, no swap is left over" (seed: u32) {
   var rng = random.new(seed)
   (shift_count, people_each) = (rng.between(3, 7), rng.between(2, 12))
   density = 0.4 + rng.float()
-  var crowd = rotating_shifts(shift_count, people_each).filter(_ => rng.chance(density))
-  for edit offer in crowd { offer.value = u32(rng.below(4)) }
+  var shifts = rotating_shifts(shift_count, people_each).filter(_ => rng.chance(density))
+  for edit offer in shifts { offer.value = u32(rng.below(4)) }
 
-  var all_offers = crowd + offers("ab bc ca de ef fg")
+  var all_offers = shifts + offers("ab bc ca de ef fg")
   rng.shuffle(edit all_offers)
   donors = rng.sample(all_offers, rng.below(4)).map(offer => offer.giver)
   var market = Market.new(all_offers, rng.between(3, 8), donors, rng.below(9))

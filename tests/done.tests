@@ -36,6 +36,29 @@ test "the same swap can be done again once it's offered again" {
   expect market.done() == [done(circle("ab"), 2), done(circle("ab"), 5)]
 }
 
+test "a repeated marking is refused unless the next swap is confirmed and written the same way" {
+  var market = Market.new(offers("ab1 ba1"), 3)
+  market.confirm(circle("ab"))
+  market.mark_done(circle("ab"))
+  market.add_offers(offers("ab2 ba3"))
+  expect market.mark_done(circle("ab")) fails NotConfirmed { .. }
+
+  market.confirm(circle("ba"))
+  expect market.mark_done(circle("ab")) fails NotConfirmed { .. }
+  market.mark_done(circle("ba"))
+  expect market.done() == [done(circle("ab"), 2), done(circle("ba"), 5)]
+}
+
+test "the largest values add up exactly, and a done swap records the latest ones" {
+  var market = Market.new(offers("ab4294967295 bc4294967295 ca4294967295"), 3)
+  expect market.plan() == best([circle("abc")], 12_884_901_885)
+  market.confirm(circle("abc"))
+  market.add_offers(offers("ca0"))
+  expect market.plan() == best([circle("abc")], 8_589_934_590)
+  market.mark_done(circle("abc"))
+  expect market.done() == [done(circle("abc"), 8_589_934_590)]
+}
+
 test "a new offer continues only a cut chain, which can be done as it stands" {
   var market = Market.new(offers("da2 ab2 df1"), 3, ["d"], 4)
   market.confirm(chain("dab"))

@@ -1,7 +1,7 @@
 import random
 import swaps { Market, Plan, Swap }
 import ./model { Model, Promise, after_withdrawal, handovers_of, random_model }
-import ./shorthand { chain, circle, offers }
+import ./shorthand { best, chain, circle, offers }
 
 test "a circle of three works where no pair does" {
   expect Market.new(offers("ab bc ca"), 3).plan()
@@ -41,6 +41,27 @@ test "a chain is rerouted around someone who withdraws" {
   market.confirm(chain("dabc"))
   market.withdraw("b")
   expect market.plan().swaps == [chain("dac")]
+}
+
+test "a donor in another donor's chain starts their own once that chain is cut" {
+  var market = Market.new(offers("da ab be ef4"), 5, ["d", "e"])
+  expect market.plan() == best([chain("dabef")], 7)
+  market.confirm(chain("dabef"))
+  market.withdraw("b")
+  expect market.confirmed() == [chain("da")]
+  expect market.plan() == best([chain("da"), chain("ef")], 5)
+}
+
+test "a chain can be cut again and again, until its donor is released" {
+  var market = Market.new(offers("da ab bc9 bf2 ae5"), 4, ["d"])
+  expect market.plan() == best([chain("dabc")], 11)
+  market.confirm(chain("dabc"))
+  market.withdraw("c")
+  expect market.plan() == best([chain("dabf")], 4)
+  market.withdraw("b")
+  expect market.plan() == best([chain("dae")], 6)
+  market.withdraw("a")
+  expect market.plan() == best([], 0) and market.confirmed() == [] and market.donors() == ["d"]
 }
 
 test "a circle is written the same way in every plan" {
@@ -87,17 +108,17 @@ fn expect_true_under_any_budget(
   gone: [Text],
   edit rng: random.Rng,
 ) {
-  best = model.best_value(promises, gone) else panic("adding nothing is a plan")
+  best_value = model.best_value(promises, gone) else panic("adding nothing is a plan")
   var budget = 0
   loop {
     plan = market.plan(budget)
     expect_fair(plan, model, promises, gone)
     :unfinished(ceiling) = plan.quality else {
-      expect plan.value == best
+      expect plan.value == best_value
       return
     }
 
-    expect plan.value <= best <= ceiling
+    expect plan.value <= best_value <= ceiling
     budget = budget * 2 + rng.between(1, 200)
   }
 }

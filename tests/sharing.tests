@@ -40,6 +40,17 @@ test "each of a thousand trios between two crowds gets its circle" {
   }
 }
 
+test "a withdrawal separates a trio from the crowd that it was linked to" {
+  link = Offer { giver: "p0", receiver: "g" }
+  var market =
+    Market.new(crowd(160, "p") + offers("ab1000 bc1000 ca1000 ba") + [link] + offers("ga"), 3)
+  market.withdraw("g")
+
+  plan = market.plan()
+  expect plan.swaps.has(circle("abc"))
+  expect plan.value == 3160 and plan.quality == :unfinished(3160)
+}
+
 fn random_ward(edit rng: random.Rng) -> Model {
   size = rng.between(4, 20)
   Model { ..random_model(edit rng, size, 3.5 / F64(size)), longest_circle: rng.between(3, 4) }
