@@ -2,7 +2,7 @@ import random
 import ./ledger { Booking, Ledger }
 import ./listing { all_candidates }
 import ./plan { follows_the_rules }
-import ./sections { PlacedOffer }
+import ./groups { GroupedOffer }
 import ./terms { Offer, Terms }
 
 fn random_terms(edit rng: random.Rng) -> Terms {
@@ -15,7 +15,7 @@ fn random_terms(edit rng: random.Rng) -> Terms {
 }
 
 fn pool_of(terms: Terms, ledger: Ledger) -> Pool {
-  Pool.new(terms, List.filled_by(terms.values.size, at => PlacedOffer { at, section: 0 }), ledger)
+  Pool.new(terms, List.filled_by(terms.values.size, at => GroupedOffer { at, group: 0 }), ledger)
 }
 
 test "the first fits follow the rules, and leave no candidate among the others" (seed: u32) {

@@ -1,14 +1,7 @@
-test "candidates are in one group exactly when overlaps connect them" {
-  var candidates = Candidates.new(8)
-  candidates.add(:circle, [0, 2], 5)
-  candidates.add(:chain, [7, 1], 6)
-  candidates.add(:circle, [4, 6], 7)
-  candidates.add(:circle, [6, 2], 8)
+test "offers are in one group exactly when a path of offers links them, in either direction" {
+  var people = Roster.new()
+  for name in "ab xy cd cb zy".replace(" ", "").chars { people.push_mention("{name}") }
 
-  groups = separate_groups(candidates).sorted_by(group => group.people[0])
-  expect groups.map(group => group.people) == [[0, 2, 4, 6], [1, 7]]
-  expect groups[0].candidates.count() == 3 and groups[0].candidates.members(2) == [3, 1]
-
-  pair = groups[1].candidates
-  expect pair.kind(0) is :chain and pair.members(0) == [1, 0] and pair.value(0) == 6
+  groups = find_groups(people, 5).group_by(offer => offer.group)
+  expect groups.map((_, offers) => offers.map(offer => offer.at)) == [[0, 2, 3], [1, 4]]
 }

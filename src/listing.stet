@@ -9,10 +9,11 @@ import ./pool { Pool, Start }
 // the search, and makes the budget a limit on memory too.
 pub const steps_per_member = 100
 
-// `cut_short` has the sections whose steps ran out. What they lack is their longer candidates.
-pub data Listing { candidates: Candidates, cut_short: Set<Size> }
+// A group is crowded if it had too many candidates to list with its share of the steps. What it
+// lacks is its longer ones.
+pub data Listing { candidates: Candidates, crowded: Set<Size> }
 
-pub fn Listing.is_complete(self) -> Bool { @cut_short.is_empty() }
+pub fn Listing.is_complete(self) -> Bool { @crowded.is_empty() }
 
 // A person on the path that's being traced: which of their links is next, and what the path up to
 // them is worth.
@@ -50,7 +51,7 @@ fn Agenda.new(starts: [Start]) -> Agenda {
   Agenda { passes }
 }
 
-// Sections have nobody in common, so their traces can share the lists that are by person.
+// Groups have nobody in common, so their traces can share the lists that are by person.
 type Lister {
   found: Candidates,
   givers: Graph,
@@ -82,7 +83,7 @@ pub fn all_candidates(pool: Pool, edit budget: Budget) -> Candidates fails OutOf
   take lister.found
 }
 
-// Lists as much as it can, sharing the budget equally among the sections.
+// Lists as much as it can, sharing the budget equally among the groups.
 pub fn list_candidates(pool: Pool, edit budget: Budget) -> Listing {
   claim result.is_complete() or needed_more_than(budget.left)
   claim budget.left + steps_paid() == old budget.left
@@ -91,21 +92,21 @@ pub fn list_candidates(pool: Pool, edit budget: Budget) -> Listing {
   // The budget also limits the memory that the candidates take.
   claim 100 * result.candidates.member_count() <= old budget.left - budget.left
 
-  sections = pool.starts.group_by(start => pool.sections[start.person])
-  var lister = Lister.new(pool), agendas = sections.map((_, starts) => Agenda.new(starts))
+  groups = pool.starts.group_by(start => pool.groups[start.person])
+  var lister = Lister.new(pool), agendas = groups.map((_, starts) => Agenda.new(starts))
   budget.share_equally(agendas.size, (at, edit share) => {
     lister.list_by_length(pool, edit agendas[at], edit share) catch OutOfBudget(_) { return false }
     true
   })
 
-  var cut_short = Set<Size>()
+  var crowded = Set<Size>()
   for at, edit agenda in agendas {
     lister.list_by_length(pool, edit agenda, edit budget) catch OutOfBudget(_) {
-      cut_short.add(sections.key_at(at))
+      crowded.add(groups.key_at(at))
     }
   }
 
-  Listing { candidates: take lister.found, cut_short }
+  Listing { candidates: take lister.found, crowded }
 }
 
 fn Lister.new(pool: Pool) -> Lister {

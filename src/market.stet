@@ -10,7 +10,7 @@ import ./pool { Pool }
 import ./relaxation { Relaxation }
 import ./roster { Roster }
 import ./search { Search }
-import ./sections { place_offers }
+import ./groups { find_groups }
 import ./swap { Handover, Swap }
 import ./terms {
   BadOffer, Offer, Refusal, Terms, are_consistent, are_values_of, is_named_in, values_of,
@@ -184,7 +184,7 @@ pub fn Market.plan(self, budget: Size = default_budget) -> Plan uses nothing {
   // `Search.advance` is proved to pay for each round.
   claim never uses Relaxation.improve except [Search.advance]
 
-  plan = propose(@terms, place_offers(@people, @terms.values.size), @ledger, budget)
+  plan = propose(@terms, find_groups(@people, @terms.values.size), @ledger, budget)
   if not follows_the_rules(plan.swaps, @terms, @ledger) { panic("the search broke a rule") }
   plan
 }
@@ -200,7 +200,7 @@ pub fn Market.candidates(self, budget: Size = default_budget) -> List<Swap> fail
   // The budget limits the size of the answer.
   claim if succeeds { 100 * result.sum(swap => swap.people.size) <= budget }
 
-  pool = Pool.new(@terms, place_offers(@people, @terms.values.size), @ledger)
+  pool = Pool.new(@terms, find_groups(@people, @terms.values.size), @ledger)
   var steps = Budget.new(budget)
   found = all_candidates(pool, edit steps)
 

@@ -2,13 +2,13 @@
 
 import ./budget { Budget, OutOfBudget, needed_more_than, steps_paid }
 import ./first_fit { first_fits }
-import ./groups { ceilings_add_up, separate_groups }
+import ./clusters { ceilings_add_up, find_clusters }
 import ./ledger { Booking, Ledger }
 import ./listing { list_candidates }
 import ./plan { Plan, Quality, total_value }
 import ./pool { Pool }
 import ./search { Search }
-import ./sections { PlacedOffer }
+import ./groups { GroupedOffer }
 import ./swap { Swap }
 import ./terms { Terms }
 
@@ -22,10 +22,9 @@ const fill_in_share = 5
 data Attempt {
   pool: Pool,
   searches: List<Search>,
-  // For each search, its people's numbers in the pool, and their section.
+  // For each search, its people's numbers in the pool, and their group.
   people: List<List<u32>>,
-  sections: List<Size>,
-  // The sections whose listing was cut short.
+  groups: List<Size>,
   crowded: Set<Size>,
   has_searched_all: Bool,
   // The most that any plan could add to the draft that the pool came from.
@@ -34,7 +33,7 @@ data Attempt {
 
 fn Attempt.has_listed_all(self) -> Bool { @crowded.is_empty() }
 
-// Whether the candidates were listed once and in full, and every group's search ran to its end.
+// Whether the candidates were listed once and in full, and every cluster's search ran to its end.
 pub spec fn search_finished() -> Bool {
   list_candidates.calls.size == 1
     and share_turns.calls.size == 1
@@ -44,7 +43,7 @@ pub spec fn search_finished() -> Bool {
     }
 }
 
-// Whether some work didn't fit in the budget, or in a third of it if a listing was cut short.
+// Whether some work didn't fit in the budget, or in a third of it if a group was crowded.
 pub spec fn budget_ran_out(steps: Int) -> Bool {
   has_listed_all = every list_candidates returned listing { listing.is_complete() }
   needed_more_than((if has_listed_all { steps } else { steps / 3 }) - steps_paid())
@@ -61,7 +60,7 @@ pub spec fn quality_is_true(plan: Plan, terms: Terms, confirmed: [Swap]) -> Bool
 }
 
 // The plan has the confirmed swaps along with the new ones.
-pub fn propose(terms: Terms, offers: [PlacedOffer], confirmed: Ledger, steps: Size) -> Plan {
+pub fn propose(terms: Terms, offers: [GroupedOffer], confirmed: Ledger, steps: Size) -> Plan {
   claim (result.quality is :best) == search_finished()
   claim result.quality is :best or budget_ran_out(steps)
   claim quality_is_true(result, terms, confirmed.swaps())
@@ -85,8 +84,8 @@ pub fn propose(terms: Terms, offers: [PlacedOffer], confirmed: Ledger, steps: Si
     first.add_swaps(first.search_positions(is_crowded: true), edit draft)
     serve_crowds(terms, offers, first, steps / fill_in_share, edit draft, edit budget)
 
-    // The other sections get whatever the crowds didn't use.
-    share_turns(edit first.searches, listed_in_full, first.sections, edit budget)
+    // The other groups get whatever the crowds didn't use.
+    share_turns(edit first.searches, listed_in_full, first.groups, edit budget)
   }
 
   first.add_swaps(listed_in_full, edit draft)
@@ -126,16 +125,16 @@ fn Attempt.new(take pool: Pool, edit budget: Budget) -> Attempt {
   // Candidates are of little use without steps to search them, and a listing that's cut short needs
   // another attempt after it.
   listing = budget.with_part(3, (edit part) => list_candidates(pool, edit part))
-  groups = separate_groups(listing.candidates)
-  var searches = groups.map(group => Search.new(group.candidates))
-  sections = groups.map(group => pool.sections[group.people[0]])
+  clusters = find_clusters(listing.candidates)
+  var searches = clusters.map(cluster => Search.new(cluster.candidates))
+  groups = clusters.map(cluster => pool.groups[cluster.people[0]])
   all = List.filled_by(searches.size, at => at)
   budget.with_part(
     if listing.is_complete() { 1 } else { 2 },
-    (edit part) => share_turns(edit searches, all, sections, edit part),
+    (edit part) => share_turns(edit searches, all, groups, edit part),
   )
 
-  proof ceilings_add_up(groups, searches.map(search => search.ceiling()), listing.candidates)
+  proof ceilings_add_up(clusters, searches.map(search => search.ceiling()), listing.candidates)
 
   Attempt {
     has_searched_all: searches.all(search => search.is_finished()),
@@ -147,14 +146,14 @@ fn Attempt.new(take pool: Pool, edit budget: Budget) -> Attempt {
     },
     pool,
     searches,
-    people: groups.map(group => group.people),
-    sections,
-    crowded: listing.cut_short,
+    people: clusters.map(cluster => cluster.people),
+    groups,
+    crowded: listing.crowded,
   }
 }
 
 fn Attempt.search_positions(self, is_crowded: Bool) -> List<Int> {
-  List.filled_by(@searches.size, at => at).filter(at => @crowded.has(@sections[at]) == is_crowded)
+  List.filled_by(@searches.size, at => at).filter(at => @crowded.has(@groups[at]) == is_crowded)
 }
 
 // Adds the best swaps that the chosen searches have found.
@@ -169,12 +168,12 @@ fn Attempt.add_swaps(self, chosen: [Int], edit draft: Ledger) {
   }
 }
 
-// Goes on with the sections that had too many candidates to list. Each in turn may use an equal
+// Goes on with the groups that had too many candidates to list. Each in turn may use an equal
 // share of what's left, and keeps an equal share of `reserve` for filling in. The larger ones come
 // last, so that they get what the smaller ones didn't need.
 fn serve_crowds(
   terms: Terms,
-  offers: [PlacedOffer],
+  offers: [GroupedOffer],
   first: Attempt,
   reserve: Size,
   edit draft: Ledger,
@@ -182,11 +181,11 @@ fn serve_crowds(
 ) {
   claim budget.left + steps_paid() == old budget.left
 
-  served = Set.of(first.sections)
-  crowded = offers.filter(offer => first.crowded.has(offer.section))
-  crowds = crowded.group_by(offer => offer.section).values().sorted_by(own => own.size)
+  served = Set.of(first.groups)
+  crowded = offers.filter(offer => first.crowded.has(offer.group))
+  crowds = crowded.group_by(offer => offer.group).values().sorted_by(own => own.size)
   for at, own in crowds {
-    was_served = served.has(own[0].section)
+    was_served = served.has(own[0].group)
     budget.with_part(crowds.size - at, (edit part) => {
       serve_leftovers(
         terms,
@@ -200,11 +199,11 @@ fn serve_crowds(
   }
 }
 
-// The people who are left over in a crowded section may still have some candidates. There are fewer
+// The people who are left over in a crowded group may still have some candidates. There are fewer
 // of them each time, so the listing reaches longer circles, and the chains grow.
 fn serve_leftovers(
   terms: Terms,
-  offers: [PlacedOffer],
+  offers: [GroupedOffer],
   was_served: Bool,
   reserve: Size,
   edit draft: Ledger,
@@ -226,7 +225,7 @@ fn serve_leftovers(
 }
 
 // Adds any swaps that fit among the people whom the draft leaves free, without comparing them.
-fn fill_in(terms: Terms, offers: [PlacedOffer], edit draft: Ledger, edit budget: Budget)
+fn fill_in(terms: Terms, offers: [GroupedOffer], edit draft: Ledger, edit budget: Budget)
     fails OutOfBudget {
   claim budget.left + steps_paid() == old budget.left
   claim before Pool.new(_, _, _) { last Budget.spend returned paid and paid >= 30 * offers.size }
@@ -251,16 +250,16 @@ spec fn have_only_advanced(earlier: [Search], searches: [Search]) -> Bool {
   }
 }
 
-// Runs the chosen searches. Each section gets as many steps as any other, however many searches it
+// Runs the chosen searches. Each group gets as many steps as any other, however many searches it
 // has and however costly their rounds are.
-fn share_turns(edit searches: [Search], chosen: [Int], sections: [Size], edit budget: Budget) {
+fn share_turns(edit searches: [Search], chosen: [Int], groups: [Size], edit budget: Budget) {
   claim budget.left + steps_paid() == old budget.left
   claim have_finished(searches, chosen) or needed_more_than(budget.left)
   claim have_only_advanced(old searches, searches)
 
-  by_section = chosen.group_by(at => sections[at])
-  budget.share_equally(by_section.size, (position, edit share) => {
-    own = by_section.value_at(position)
+  by_group = chosen.group_by(at => groups[at])
+  budget.share_equally(by_group.size, (position, edit share) => {
+    own = by_group.value_at(position)
     take_turns(edit searches, own, edit share)
     own.all(at => searches[at].is_finished())
   })
@@ -268,7 +267,7 @@ fn share_turns(edit searches: [Search], chosen: [Int], sections: [Size], edit bu
   take_turns(edit searches, chosen, edit budget)
 }
 
-// The searches take turns, so that a hard group can't use up the budget of the easy ones.
+// The searches take turns, so that a hard cluster can't use up the budget of the easy ones.
 fn take_turns(edit searches: [Search], chosen: [Int], edit budget: Budget) {
   claim budget.left + steps_paid() == old budget.left
   claim have_finished(searches, chosen) or needed_more_than(budget.left)
@@ -283,7 +282,7 @@ fn take_turns(edit searches: [Search], chosen: [Int], edit budget: Budget) {
 
     if searches[at].is_finished() { continue }
 
-    // What's left may still be enough for a smaller group.
+    // What's left may still be enough for a smaller cluster.
     searches[at].advance(edit budget) catch OutOfBudget(_) { continue }
     waiting.push_back(at)
   }

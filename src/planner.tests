@@ -10,20 +10,20 @@ fn ring_search(count: Size) -> Search {
   Search.new(candidates)
 }
 
-test "a group that the budget can't serve doesn't stop a smaller one" {
+test "a cluster that the budget can't serve doesn't stop a smaller one" {
   var searches = [ring_search(1001), ring_search(5)], budget = Budget.new(10_000)
   expect not searches[1].is_finished()
   take_turns(edit searches, [0, 1], edit budget)
   expect searches[1].is_finished() and not searches[0].is_finished()
 }
 
-test "half of the steps go to one search, though another section has a hundred" {
+test "half of the steps go to one search, though another group has a hundred" {
   var alone = [ring_search(5)], ample = Budget.new(1_000_000)
   take_turns(edit alone, [0], edit ample)
 
   var searches = List.filled(101, ring_search(5)), budget = Budget.new(2 * (1_000_000 - ample.left))
   lone = each(0, 50, 100)
-  sections = List.filled_by(101, at => Size(if at == lone { 1 } else { 0 }))
-  share_turns(edit searches, List.filled_by(101, at => at), sections, edit budget)
+  groups = List.filled_by(101, at => Size(if at == lone { 1 } else { 0 }))
+  share_turns(edit searches, List.filled_by(101, at => at), groups, edit budget)
   expect searches[lone].is_finished()
 }

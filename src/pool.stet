@@ -1,7 +1,7 @@
 // The part of a market that's still open to planning, with people numbered from 0.
 
 import ./ledger { Ledger }
-import ./sections { PlacedOffer }
+import ./groups { GroupedOffer }
 import ./swap { Kind, Swap }
 import ./terms { Terms }
 
@@ -10,23 +10,23 @@ pub data Link { receiver: u32, value: u32 }
 // A person from whom circles or chains are traced, and how many people those may have.
 pub data Start { kind: Kind, person: u32, longest: Int }
 
-// `links` holds each person's offers, the most valuable first, and `sections` their label.
+// `links` holds each person's offers, the most valuable first, and `groups` their group's label.
 pub data Pool {
   names: List<Text>,
-  sections: List<Size>,
+  groups: List<Size>,
   links: List<List<Link>>,
   starts: List<Start>,
 }
 
 // The last person of an open chain is in the pool as a donor who can't receive.
-pub fn Pool.new(terms: Terms, offers: [PlacedOffer], ledger: Ledger) -> Pool {
-  var pool = Pool { names: [], sections: [], links: [], starts: [] }, numbers = Map<Text, u32>()
+pub fn Pool.new(terms: Terms, offers: [GroupedOffer], ledger: Ledger) -> Pool {
+  var pool = Pool { names: [], groups: [], links: [], starts: [] }, numbers = Map<Text, u32>()
   for offer in offers {
     (giver, receiver) = terms.values.key_at(offer.at)
     if ledger.booking_of(receiver) is none
         and (ledger.booking_of(giver) is none or ledger.open_chain_ending_at(giver) is not none) {
-      from = pool.number_of(giver, offer.section, edit numbers)
-      to = pool.number_of(receiver, offer.section, edit numbers)
+      from = pool.number_of(giver, offer.group, edit numbers)
+      to = pool.number_of(receiver, offer.group, edit numbers)
       pool.links[from].push(Link { receiver: to, value: terms.values.value_at(offer.at) })
     }
   }
@@ -54,13 +54,13 @@ pub fn Pool.new(terms: Terms, offers: [PlacedOffer], ledger: Ledger) -> Pool {
 }
 
 // Adds the person if they're new.
-fn Pool.number_of(edit self, name: Str, section: Size, edit numbers: Map<Text, u32>) -> u32 {
+fn Pool.number_of(edit self, name: Str, group: Size, edit numbers: Map<Text, u32>) -> u32 {
   if numbers.get(name) is some(known) { return known }
 
   number = u32(@names.size)
   numbers[name] = number
   @names.push(name)
-  @sections.push(section)
+  @groups.push(group)
   @links.push([])
   number
 }

@@ -1,4 +1,4 @@
-// Groups a ledger's keys by the kind and length of their swaps, so that a long swap can be found
+// Indexes a ledger's keys by the kind and length of their swaps, so that a long swap can be found
 // without reading the others.
 
 import ./swap { Kind, Swap }
@@ -7,13 +7,13 @@ pub data Shape { kind: Kind, length: Size }
 
 pub fn Shape.of(swap: Swap) -> Shape { Shape { kind: swap.kind, length: swap.people.size } }
 
-pub type Shapes { groups: Map<Shape, Set<Text>> }
-  claim every _, keys in @groups { not keys.is_empty() }
+pub type Shapes { keys_by_shape: Map<Shape, Set<Text>> }
+  claim every _, keys in @keys_by_shape { not keys.is_empty() }
 
-pub fn Shapes.new() -> Shapes { Shapes { groups: Map() } }
+pub fn Shapes.new() -> Shapes { Shapes { keys_by_shape: Map() } }
 
 pub spec fn Shapes.has(self, key: Str, shape: Shape) -> Bool {
-  @groups.get(shape) is some(keys) and keys.has(key)
+  @keys_by_shape.get(shape) is some(keys) and keys.has(key)
 }
 
 pub fn Shapes.add(edit self, key: Str, shape: Shape) {
@@ -21,7 +21,7 @@ pub fn Shapes.add(edit self, key: Str, shape: Shape) {
     @has(other, its) == ((old self).has(other, its) or (other == key and its == shape))
   }
 
-  @groups.get_or_insert(shape, Set()).add(key)
+  @keys_by_shape.get_or_insert(shape, Set()).add(key)
 }
 
 pub fn Shapes.remove(edit self, key: Str, shape: Shape) {
@@ -29,9 +29,9 @@ pub fn Shapes.remove(edit self, key: Str, shape: Shape) {
     @has(other, its) == ((old self).has(other, its) and not (other == key and its == shape))
   }
 
-  edit keys = @groups.get(shape) else return
+  edit keys = @keys_by_shape.get(shape) else return
   keys.swap_remove(key)
-  if keys.is_empty() { @groups.swap_remove(shape) }
+  if keys.is_empty() { @keys_by_shape.swap_remove(shape) }
 }
 
 // This reads one entry for each different shape.
@@ -45,7 +45,7 @@ pub fn Shapes.key_longer_than(self, kind: Kind, limit: Size) -> Str? {
     }
   }
 
-  for shape, keys in @groups {
+  for shape, keys in @keys_by_shape {
     if shape.kind == kind and shape.length > limit { return keys.key_at(0) }
   }
 
