@@ -39,24 +39,8 @@ pub fn Budget.with_part<T>(edit self, parts: Size, work: fn(edit Budget) -> T) -
   @with_steps(@left / parts, work)
 }
 
-// Gives each job an equal share, and then shares out what's left among those that haven't finished,
-// until a round finishes none. `work` carries on with a job, and returns whether it has finished.
-// What's left may be too little to divide, or have just one taker, so the caller hands that out.
-pub fn Budget.share_equally(edit self, job_count: Size, work: fn(Int, edit Budget) -> Bool) {
-  var waiting = List.filled_by(job_count, job => job)
-  while waiting.size > 1 {
-    share = @left / waiting.size
-    var unfinished = List<Int>()
-    for job in waiting {
-      if not @with_steps(share, (edit part) => work(job, edit part)) { unfinished.push(job) }
-    }
-
-    if unfinished.size == waiting.size { return }
-    waiting = unfinished
-  }
-}
-
-fn Budget.with_steps<T>(edit self, steps: Size, work: fn(edit Budget) -> T) -> T {
+// Lets some work spend at most this many of the steps.
+pub fn Budget.with_steps<T>(edit self, steps: Size, work: fn(edit Budget) -> T) -> T {
   require steps <= @left
 
   var part = Budget.new(steps)

@@ -4,6 +4,7 @@ import graph { Graph }
 import ./budget { Budget, OutOfBudget, needed_more_than, steps_paid }
 import ./candidates { Candidates }
 import ./pool { Pool, Start }
+import ./sharing { Job, share_equally }
 
 // Keeping a candidate costs this for each of its people. It pays for preparing the candidate for
 // the search, and makes the budget a limit on memory too.
@@ -51,6 +52,14 @@ fn Agenda.new(starts: [Start]) -> Agenda {
   Agenda { passes }
 }
 
+data GroupAgenda { label: Size, agenda: Agenda }
+
+GroupAgenda is Job {
+  fn group(self) -> Size { @label }
+
+  fn is_finished(self) -> Bool { @agenda.passes.is_empty() }
+}
+
 // Groups have nobody in common, so their traces can share the lists that are by person.
 type Lister {
   found: Candidates,
@@ -92,18 +101,16 @@ pub fn list_candidates(pool: Pool, edit budget: Budget) -> Listing {
   // The budget also limits the memory that the candidates take.
   claim 100 * result.candidates.member_count() <= old budget.left - budget.left
 
-  groups = pool.starts.group_by(start => pool.groups[start.person])
-  var lister = Lister.new(pool), agendas = groups.map((_, starts) => Agenda.new(starts))
-  budget.share_equally(agendas.size, (at, edit share) => {
-    lister.list_by_length(pool, edit agendas[at], edit share) catch OutOfBudget(_) { return false }
-    true
+  starts = pool.starts.group_by(start => pool.groups[start.person])
+  var jobs = starts.map((label, own) => GroupAgenda { label, agenda: Agenda.new(own) })
+  var lister = Lister.new(pool)
+  share_equally(edit jobs, edit budget, (edit job, edit share) => {
+    lister.list_by_length(pool, edit job.agenda, edit share)
   })
 
   var crowded = Set<Size>()
-  for at, edit agenda in agendas {
-    lister.list_by_length(pool, edit agenda, edit budget) catch OutOfBudget(_) {
-      crowded.add(groups.key_at(at))
-    }
+  for job in jobs {
+    if not job.is_finished() { crowded.add(job.group()) }
   }
 
   Listing { candidates: take lister.found, crowded }

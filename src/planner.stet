@@ -8,6 +8,7 @@ import ./listing { list_candidates }
 import ./plan { Plan, Quality, total_value }
 import ./pool { Pool }
 import ./search { Search }
+import ./sharing { Job, share_equally }
 import ./groups { GroupedOffer }
 import ./swap { Swap }
 import ./terms { Terms }
@@ -18,13 +19,20 @@ const steps_per_offer = 30
 // Once only one step in this many is left, the rest go to filling in the plan.
 const fill_in_share = 5
 
+// The search of one cluster. `people` holds their numbers in the pool, and `label` is their
+// group's.
+data ClusterSearch { label: Size, people: List<u32>, search: Search }
+
+ClusterSearch is Job {
+  fn group(self) -> Size { @label }
+
+  fn is_finished(self) -> Bool { @search.is_finished() }
+}
+
 // The searches of one listing of a pool's candidates.
 data Attempt {
   pool: Pool,
-  searches: List<Search>,
-  // For each search, its people's numbers in the pool, and their group.
-  people: List<List<u32>>,
-  groups: List<Size>,
+  clusters: List<ClusterSearch>,
   crowded: Set<Size>,
   has_searched_all: Bool,
   // The most that any plan could add to the draft that the pool came from.
@@ -36,10 +44,10 @@ fn Attempt.has_listed_all(self) -> Bool { @crowded.is_empty() }
 // Whether the candidates were listed once and in full, and every cluster's search ran to its end.
 pub spec fn search_finished() -> Bool {
   list_candidates.calls.size == 1
-    and share_turns.calls.size == 1
+    and search_clusters.calls.size == 1
     and (every list_candidates returned listing { listing.is_complete() })
-    and every share_turns(searches, _, _, _) returned _ {
-      every search in searches { search.is_finished() }
+    and every search_clusters(clusters, _) returned _ {
+      every cluster in clusters { cluster.search.is_finished() }
     }
 }
 
@@ -79,16 +87,19 @@ pub fn propose(terms: Terms, offers: [GroupedOffer], confirmed: Ledger, steps: S
   confirmed_value = total_value(confirmed.swaps(), terms)
   (quality, ceiling) = (first.quality(confirmed_value), first.ceiling)
 
-  listed_in_full = first.search_positions(is_crowded: false)
   if not first.has_listed_all() {
-    first.add_swaps(first.search_positions(is_crowded: true), edit draft)
+    for cluster in first.clusters {
+      if first.crowded.has(cluster.group()) { cluster.book_best(first.pool, edit draft) }
+    }
+
     serve_crowds(terms, offers, first, steps / fill_in_share, edit draft, edit budget)
 
     // The other groups get whatever the crowds didn't use.
-    share_turns(edit first.searches, listed_in_full, first.groups, edit budget)
+    first.clusters.retain(cluster => not first.crowded.has(cluster.group()))
+    search_clusters(edit first.clusters, edit budget)
   }
 
-  first.add_swaps(listed_in_full, edit draft)
+  first.book_best(edit draft)
 
   // The ceiling is proved, but turning the search's answer back into swaps isn't.
   swaps = draft.swaps()
@@ -125,46 +136,48 @@ fn Attempt.new(take pool: Pool, edit budget: Budget) -> Attempt {
   // Candidates are of little use without steps to search them, and a listing that's cut short needs
   // another attempt after it.
   listing = budget.with_part(3, (edit part) => list_candidates(pool, edit part))
-  clusters = find_clusters(listing.candidates)
-  var searches = clusters.map(cluster => Search.new(cluster.candidates))
-  groups = clusters.map(cluster => pool.groups[cluster.people[0]])
-  all = List.filled_by(searches.size, at => at)
+  found = find_clusters(listing.candidates)
+  var clusters = found.map(cluster => ClusterSearch {
+    label: pool.groups[cluster.people[0]],
+    people: cluster.people,
+    search: Search.new(cluster.candidates),
+  })
+
   budget.with_part(
     if listing.is_complete() { 1 } else { 2 },
-    (edit part) => share_turns(edit searches, all, groups, edit part),
+    (edit part) => search_clusters(edit clusters, edit part),
   )
 
-  proof ceilings_add_up(clusters, searches.map(search => search.ceiling()), listing.candidates)
+  proof ceilings_add_up(
+    found,
+    clusters.map(cluster => cluster.search.ceiling()),
+    listing.candidates,
+  )
 
   Attempt {
-    has_searched_all: searches.all(search => search.is_finished()),
+    has_searched_all: clusters.all(cluster => cluster.is_finished()),
     // A search's ceiling says nothing about candidates that it wasn't given.
     ceiling: if listing.is_complete() {
-      searches.sum(search => search.ceiling())
+      clusters.sum(cluster => cluster.search.ceiling())
     } else {
       pool.ceiling()
     },
     pool,
-    searches,
-    people: clusters.map(cluster => cluster.people),
-    groups,
+    clusters,
     crowded: listing.crowded,
   }
 }
 
-fn Attempt.search_positions(self, is_crowded: Bool) -> List<Int> {
-  List.filled_by(@searches.size, at => at).filter(at => @crowded.has(@groups[at]) == is_crowded)
+fn Attempt.book_best(self, edit draft: Ledger) {
+  for cluster in @clusters { cluster.book_best(@pool, edit draft) }
 }
 
-// Adds the best swaps that the chosen searches have found.
-fn Attempt.add_swaps(self, chosen: [Int], edit draft: Ledger) {
-  for at in chosen {
-    search = @searches[at]
-    for id in search.best_topped_up().chosen {
-      members = search.candidates.members(id).map(person => @people[at][person])
-      swap = @pool.swap_of(search.candidates.kind(id), members, draft)
-      draft.book(Booking { is_open: swap.kind is :chain, swap })
-    }
+// Adds the best swaps that the search has found to the draft.
+fn ClusterSearch.book_best(self, pool: Pool, edit draft: Ledger) {
+  for id in @search.best_topped_up().chosen {
+    members = @search.candidates.members(id).map(person => @people[person])
+    swap = pool.swap_of(@search.candidates.kind(id), members, draft)
+    draft.book(Booking { is_open: swap.kind is :chain, swap })
   }
 }
 
@@ -181,7 +194,7 @@ fn serve_crowds(
 ) {
   claim budget.left + steps_paid() == old budget.left
 
-  served = Set.of(first.groups)
+  served = Set.of(first.clusters.map(cluster => cluster.group()))
   crowded = offers.filter(offer => first.crowded.has(offer.group))
   crowds = crowded.group_by(offer => offer.group).values().sorted_by(own => own.size)
   for at, own in crowds {
@@ -215,9 +228,9 @@ fn serve_leftovers(
   while has_added and budget.left > reserve {
     budget.spend(offers.size * steps_per_offer)
     latest = Attempt.new(Pool.new(terms, offers, draft), edit budget)
-    latest.add_swaps(List.filled_by(latest.searches.size, at => at), edit draft)
+    latest.book_best(edit draft)
     if latest.has_listed_all() { return }
-    has_added = not latest.searches.is_empty()
+    has_added = not latest.clusters.is_empty()
   }
 
   // An attempt adds little if a few people's candidates use up its listing.
@@ -237,53 +250,20 @@ fn fill_in(terms: Terms, offers: [GroupedOffer], edit draft: Ledger, edit budget
   }
 }
 
-spec fn have_finished(searches: [Search], chosen: [Int]) -> Bool {
-  every at, search in searches {
-    if chosen.has(at) { search.is_finished() }
+spec fn have_only_advanced(earlier: [ClusterSearch], clusters: [ClusterSearch]) -> Bool {
+  clusters.size == earlier.size and every at, before in earlier {
+    identical(clusters[at].search.candidates, before.search.candidates)
+      and if before.search.has_lost_nothing() { clusters[at].search.has_lost_nothing() }
   }
 }
 
-spec fn have_only_advanced(earlier: [Search], searches: [Search]) -> Bool {
-  searches.size == earlier.size and every at, before in earlier {
-    identical(searches[at].candidates, before.candidates)
-      and if before.has_lost_nothing() { searches[at].has_lost_nothing() }
-  }
-}
-
-// Runs the chosen searches. Each group gets as many steps as any other, however many searches it
-// has and however costly their rounds are.
-fn share_turns(edit searches: [Search], chosen: [Int], groups: [Size], edit budget: Budget) {
+fn search_clusters(edit clusters: [ClusterSearch], edit budget: Budget) {
   claim budget.left + steps_paid() == old budget.left
-  claim have_finished(searches, chosen) or needed_more_than(budget.left)
-  claim have_only_advanced(old searches, searches)
+  claim (every cluster in clusters { cluster.search.is_finished() })
+    or needed_more_than(budget.left)
+  claim have_only_advanced(old clusters, clusters)
 
-  by_group = chosen.group_by(at => groups[at])
-  budget.share_equally(by_group.size, (position, edit share) => {
-    own = by_group.value_at(position)
-    take_turns(edit searches, own, edit share)
-    own.all(at => searches[at].is_finished())
+  share_equally(edit clusters, edit budget, (edit cluster, edit share) => {
+    cluster.search.advance(edit share)
   })
-
-  take_turns(edit searches, chosen, edit budget)
-}
-
-// The searches take turns, so that a hard cluster can't use up the budget of the easy ones.
-fn take_turns(edit searches: [Search], chosen: [Int], edit budget: Budget) {
-  claim budget.left + steps_paid() == old budget.left
-  claim have_finished(searches, chosen) or needed_more_than(budget.left)
-  claim have_only_advanced(old searches, searches)
-
-  var waiting = Deque<Int>()
-  for at in chosen { waiting.push_back(at) }
-  while waiting.pop_front() is some(at) {
-    invariant needed_more_than(budget.left) or every other, search in searches {
-      if chosen.has(other) { search.is_finished() or waiting.items().has(other) }
-    }
-
-    if searches[at].is_finished() { continue }
-
-    // What's left may still be enough for a smaller cluster.
-    searches[at].advance(edit budget) catch OutOfBudget(_) { continue }
-    waiting.push_back(at)
-  }
 }
