@@ -1,14 +1,17 @@
-// Makes a plan: lists the candidates, searches among them, and says how good the result is.
+// Makes a plan in three stages, and says how good it is:
+// 1. `list_stage` lists the candidates.
+// 2. `search_stage` searches among them.
+// 3. `retry_stage` goes on with the crowded groups, which had too many candidates to list. It
+//    repeats the first two stages on their people who are left over.
 
 import ./budget { Budget, OutOfBudget, needed_more_than, steps_paid }
 import ./first_fit { first_fits }
+import ./cluster_search { ClusterSearch, search_clusters }
 import ./clusters { ceilings_add_up, find_clusters }
 import ./ledger { Booking, Ledger }
-import ./listing { list_candidates }
+import ./listing { Listing, list_candidates }
 import ./plan { Plan, Quality, total_value }
 import ./pool { Pool }
-import ./search { Search }
-import ./sharing { Job, share_equally }
 import ./groups { GroupedOffer }
 import ./swap { Swap }
 import ./terms { Terms }
@@ -19,36 +22,32 @@ const steps_per_offer = 30
 // Once only one step in this many is left, the rest go to filling in the plan.
 const fill_in_share = 5
 
-// The search of one cluster. `people` holds their numbers in the pool, and `label` is their
-// group's.
-data ClusterSearch { label: Size, people: List<u32>, search: Search }
-
-ClusterSearch is Job {
-  fn group(self) -> Size { @label }
-
-  fn is_finished(self) -> Bool { @search.is_finished() }
-}
-
-// The searches of one listing of a pool's candidates.
+// What the first two stages found in a pool.
 data Attempt {
   pool: Pool,
   clusters: List<ClusterSearch>,
   crowded: Set<Size>,
-  has_searched_all: Bool,
+  // Whether no group was crowded, and every search finished.
+  is_best: Bool,
   // The most that any plan could add to the draft that the pool came from.
   ceiling: Int,
 }
 
-fn Attempt.has_listed_all(self) -> Bool { @crowded.is_empty() }
+fn Attempt.book_best(self, edit draft: Ledger) {
+  for cluster in @clusters { cluster.book_best(@pool, edit draft) }
+}
 
 // Whether the candidates were listed once and in full, and every cluster's search ran to its end.
 pub spec fn search_finished() -> Bool {
   list_candidates.calls.size == 1
-    and search_clusters.calls.size == 1
     and (every list_candidates returned listing { listing.is_complete() })
-    and every search_clusters(clusters, _) returned _ {
-      every cluster in clusters { cluster.search.is_finished() }
-    }
+    and searched_to_the_end()
+}
+
+spec fn searched_to_the_end() -> Bool {
+  search_clusters.calls.size == 1 and every search_clusters(clusters, _) returned _ {
+    every cluster in clusters { cluster.search.is_finished() }
+  }
 }
 
 // Whether some work didn't fit in the budget, or in a third of it if a group was crowded.
@@ -81,81 +80,50 @@ pub fn propose(terms: Terms, offers: [GroupedOffer], confirmed: Ledger, steps: S
   }
 
   var budget = Budget.new(steps), draft = copy confirmed
-  var first = Attempt.new(Pool.new(terms, offers, draft), edit budget)
-
-  // Only the first attempt has every choice open to it.
-  confirmed_value = total_value(confirmed.swaps(), terms)
-  (quality, ceiling) = (first.quality(confirmed_value), first.ceiling)
-
-  if not first.has_listed_all() {
-    for cluster in first.clusters {
-      if first.crowded.has(cluster.group()) { cluster.book_best(first.pool, edit draft) }
-    }
-
-    serve_crowds(terms, offers, first, steps / fill_in_share, edit draft, edit budget)
-
-    // The other groups get whatever the crowds didn't use.
-    first.clusters.retain(cluster => not first.crowded.has(cluster.group()))
-    search_clusters(edit first.clusters, edit budget)
-  }
-
+  pool = Pool.new(terms, offers, draft)
+  listing = list_stage(pool, edit budget)
+  var first = search_stage(pool, listing, edit budget)
+  retry_stage(terms, offers, edit first, steps / fill_in_share, edit draft, edit budget)
   first.book_best(edit draft)
 
-  // The ceiling is proved, but turning the search's answer back into swaps isn't.
+  // Only the first attempt has every choice open to it, so only it says how good the plan is.
   swaps = draft.swaps()
   value = total_value(swaps, terms)
-  if quality is :best and value != confirmed_value + ceiling {
-    panic("a best plan isn't worth what its search found")
-  }
+  ceiling = total_value(confirmed.swaps(), terms) + first.ceiling
 
-  Plan { swaps, value, quality }
+  // The ceiling is proved, but turning the search's answer back into swaps isn't.
+  if first.is_best and value != ceiling { panic("a best plan isn't worth what its search found") }
+
+  Plan { swaps, value, quality: if first.is_best { :best } else { :unfinished(ceiling) } }
 }
 
-fn Attempt.quality(self, confirmed_value: Int) -> Quality {
-  claim (result is :best) == (@has_listed_all() and @has_searched_all)
-
-  if @has_listed_all() and @has_searched_all {
-    :best
-  } else {
-    :unfinished(confirmed_value + @ceiling)
-  }
-}
-
-fn Attempt.new(take pool: Pool, edit budget: Budget) -> Attempt {
-  claim (result.has_listed_all() and result.has_searched_all) == search_finished()
-  claim if result.has_listed_all() {
-    every list_candidates returned listing { listing.candidates.have_ceiling(result.ceiling) }
-  } else {
-    any list_candidates returned listing { not listing.is_complete() }
-  }
-
-  claim budget.left + steps_paid() == old budget.left
-  claim (result.has_listed_all() and result.has_searched_all) or budget_ran_out(old budget.left)
+// Stage 1 may use a third of the budget. Candidates are of little use without steps to search them,
+// and a crowded group needs another attempt after that.
+fn list_stage(pool: Pool, edit budget: Budget) -> Listing {
   claim before list_candidates(_, part) { part.left == old budget.left / 3 }
 
-  // Candidates are of little use without steps to search them, and a listing that's cut short needs
-  // another attempt after it.
-  listing = budget.with_part(3, (edit part) => list_candidates(pool, edit part))
-  found = find_clusters(listing.candidates)
-  var clusters = found.map(cluster => ClusterSearch {
-    label: pool.groups[cluster.people[0]],
-    people: cluster.people,
-    search: Search.new(cluster.candidates),
-  })
+  budget.with_part(3, (edit part) => list_candidates(pool, edit part))
+}
 
+// Stage 2 may use the rest, or half of it if a crowded group needs stage 3.
+fn search_stage(take pool: Pool, take listing: Listing, edit budget: Budget) -> Attempt {
+  claim result.is_best == (listing.is_complete() and searched_to_the_end())
+  claim if listing.is_complete() { listing.candidates.have_ceiling(result.ceiling) }
+  claim if listing.is_complete() { result.is_best or needed_more_than(budget.left) }
+  claim budget.left + steps_paid() == old budget.left
+
+  found = find_clusters(listing.candidates)
+  var clusters = found.map(cluster => ClusterSearch.new(cluster, pool))
   budget.with_part(
     if listing.is_complete() { 1 } else { 2 },
     (edit part) => search_clusters(edit clusters, edit part),
   )
 
-  proof ceilings_add_up(
-    found,
-    clusters.map(cluster => cluster.search.ceiling()),
-    listing.candidates,
-  )
+  spec ceilings = clusters.map(cluster => cluster.search.ceiling())
+  proof ceilings_add_up(found, ceilings, listing.candidates)
 
   Attempt {
-    has_searched_all: clusters.all(cluster => cluster.is_finished()),
+    is_best: listing.is_complete() and clusters.all(cluster => cluster.is_finished()),
     // A search's ceiling says nothing about candidates that it wasn't given.
     ceiling: if listing.is_complete() {
       clusters.sum(cluster => cluster.search.ceiling())
@@ -168,48 +136,49 @@ fn Attempt.new(take pool: Pool, edit budget: Budget) -> Attempt {
   }
 }
 
-fn Attempt.book_best(self, edit draft: Ledger) {
-  for cluster in @clusters { cluster.book_best(@pool, edit draft) }
-}
-
-// Adds the best swaps that the search has found to the draft.
-fn ClusterSearch.book_best(self, pool: Pool, edit draft: Ledger) {
-  for id in @search.best_topped_up().chosen {
-    members = @search.candidates.members(id).map(person => @people[person])
-    swap = pool.swap_of(@search.candidates.kind(id), members, draft)
-    draft.book(Booking { is_open: swap.kind is :chain, swap })
-  }
-}
-
-// Goes on with the groups that had too many candidates to list. Each in turn may use an equal
-// share of what's left, and keeps an equal share of `reserve` for filling in. The larger ones come
-// last, so that they get what the smaller ones didn't need.
-fn serve_crowds(
+// Stage 3 books the crowded groups' swaps, and leaves `first` with just the other groups' searches.
+// Each crowded group in turn may use an equal share of what's left, and keeps an equal share of
+// `reserve` for filling in. The other searches then get whatever remains.
+fn retry_stage(
   terms: Terms,
   offers: [GroupedOffer],
-  first: Attempt,
+  edit first: Attempt,
   reserve: Size,
   edit draft: Ledger,
   edit budget: Budget,
 ) {
   claim budget.left + steps_paid() == old budget.left
 
-  served = Set.of(first.clusters.map(cluster => cluster.group()))
-  crowded = offers.filter(offer => first.crowded.has(offer.group))
-  crowds = crowded.group_by(offer => offer.group).values().sorted_by(own => own.size)
-  for at, own in crowds {
-    was_served = served.has(own[0].group)
-    budget.with_part(crowds.size - at, (edit part) => {
+  if first.crowded.is_empty() { return }
+
+  var served = Set<Size>()
+  for cluster in first.clusters {
+    if first.crowded.has(cluster.group()) {
+      cluster.book_best(first.pool, edit draft)
+      served.add(cluster.group())
+    }
+  }
+
+  first.clusters.retain(cluster => not served.has(cluster.group()))
+
+  // The larger groups come last, so that they get what the smaller ones didn't need.
+  their_offers = offers.filter(offer => first.crowded.has(offer.group))
+  by_group = their_offers.group_by(offer => offer.group).values().sorted_by(own => own.size)
+  for at, own in by_group {
+    (was_served, own_reserve) = (served.has(own[0].group), reserve / by_group.size)
+    budget.with_part(by_group.size - at, (edit part) => {
       serve_leftovers(
         terms,
         own,
         was_served,
-        reserve / crowds.size,
+        own_reserve,
         edit draft,
         edit part,
       ) catch OutOfBudget(_) {}
     })
   }
+
+  search_clusters(edit first.clusters, edit budget)
 }
 
 // The people who are left over in a crowded group may still have some candidates. There are fewer
@@ -227,9 +196,11 @@ fn serve_leftovers(
   var has_added = was_served
   while has_added and budget.left > reserve {
     budget.spend(offers.size * steps_per_offer)
-    latest = Attempt.new(Pool.new(terms, offers, draft), edit budget)
+    pool = Pool.new(terms, offers, draft)
+    listing = list_stage(pool, edit budget)
+    latest = search_stage(pool, listing, edit budget)
     latest.book_best(edit draft)
-    if latest.has_listed_all() { return }
+    if latest.crowded.is_empty() { return }
     has_added = not latest.clusters.is_empty()
   }
 
@@ -248,22 +219,4 @@ fn fill_in(terms: Terms, offers: [GroupedOffer], edit draft: Ledger, edit budget
   for fit in first_fits(pool, edit budget) {
     draft.book(Booking { swap: pool.swap_of(fit.kind, fit.members, draft) })
   }
-}
-
-spec fn have_only_advanced(earlier: [ClusterSearch], clusters: [ClusterSearch]) -> Bool {
-  clusters.size == earlier.size and every at, before in earlier {
-    identical(clusters[at].search.candidates, before.search.candidates)
-      and if before.search.has_lost_nothing() { clusters[at].search.has_lost_nothing() }
-  }
-}
-
-fn search_clusters(edit clusters: [ClusterSearch], edit budget: Budget) {
-  claim budget.left + steps_paid() == old budget.left
-  claim (every cluster in clusters { cluster.search.is_finished() })
-    or needed_more_than(budget.left)
-  claim have_only_advanced(old clusters, clusters)
-
-  share_equally(edit clusters, edit budget, (edit cluster, edit share) => {
-    cluster.search.advance(edit share)
-  })
 }
