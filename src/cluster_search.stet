@@ -1,24 +1,19 @@
 // The search of each cluster, along with what ties it to the pool that the cluster came from.
 
-import ./budget { Budget, needed_more_than, steps_paid }
+import ./budget { Budget, OutOfBudget, needed_more_than, steps_paid }
 import ./clusters { Cluster }
 import ./ledger { Booking, Ledger }
 import ./pool { Pool }
 import ./search { Search }
-import ./sharing { Job, share_equally }
+import ./sharing { Jobs, share_equally }
 
-// `label` is that of the cluster's group, and `people` holds their numbers in the pool.
-pub data ClusterSearch { label: Size, people: List<u32>, search: Search }
-
-pub ClusterSearch is Job {
-  fn group(self) -> Size { @label }
-
-  fn is_finished(self) -> Bool { @search.is_finished() }
-}
+// The search numbers its people from 0, and `people` holds their numbers in the pool.
+pub type ClusterSearch { pub readonly group: Size, people: List<u32>, pub readonly search: Search }
+  claim @search.has_lost_nothing()
 
 pub fn ClusterSearch.new(cluster: Cluster, pool: Pool) -> ClusterSearch {
   ClusterSearch {
-    label: pool.groups[cluster.people[0]],
+    group: pool.groups[cluster.people[0]],
     people: cluster.people,
     search: Search.new(cluster.candidates),
   }
@@ -33,21 +28,31 @@ pub fn ClusterSearch.book_best(self, pool: Pool, edit draft: Ledger) {
   }
 }
 
-pub spec fn have_only_advanced(earlier: [ClusterSearch], clusters: [ClusterSearch]) -> Bool {
-  clusters.size == earlier.size and every at, before in earlier {
-    identical(clusters[at].search.candidates, before.search.candidates)
-      and if before.search.has_lost_nothing() { clusters[at].search.has_lost_nothing() }
+pub data Searches { clusters: List<ClusterSearch> }
+
+Searches is Jobs {
+  fn count(self) -> Size { @clusters.size }
+
+  fn group_of(self, job: Int) -> Size { @clusters[job].group }
+
+  fn is_finished(self, job: Int) -> Bool { @clusters[job].search.is_finished() }
+
+  fn advance(edit self, job: Int, edit budget: Budget) fails OutOfBudget {
+    @clusters[job].search.advance(edit budget)
   }
 }
 
-// Takes the searches as far as the budget allows.
-pub fn search_clusters(edit clusters: [ClusterSearch], edit budget: Budget) {
-  claim budget.left + steps_paid() == old budget.left
-  claim (every cluster in clusters { cluster.search.is_finished() })
-    or needed_more_than(budget.left)
-  claim have_only_advanced(old clusters, clusters)
+pub spec fn Searches.have_finished(self) -> Bool {
+  every cluster in @clusters { cluster.search.is_finished() }
+}
 
-  share_equally(edit clusters, edit budget, (edit cluster, edit share) => {
-    cluster.search.advance(edit share)
-  })
+// Takes the searches as far as the budget allows.
+pub fn Searches.run(edit self, edit budget: Budget) {
+  claim budget.left + steps_paid() == old budget.left
+  claim @have_finished() or needed_more_than(budget.left)
+  claim @clusters.size == old @clusters.size and every at, before in old @clusters {
+    identical(@clusters[at].search.candidates, before.search.candidates)
+  }
+
+  share_equally(edit self, edit budget)
 }

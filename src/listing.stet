@@ -4,7 +4,7 @@ import graph { Graph }
 import ./budget { Budget, OutOfBudget, needed_more_than, steps_paid }
 import ./candidates { Candidates }
 import ./pool { Pool, Start }
-import ./sharing { Job, share_equally }
+import ./sharing { Jobs, share_equally }
 
 // Keeping a candidate costs this for each of its people. It pays for preparing the candidate for
 // the search, and makes the budget a limit on memory too.
@@ -41,23 +41,10 @@ fn Trace.new(person: u32) -> Trace {
 }
 
 // What's left to list from some starts. `trace` is of the first pass, if that has begun.
-type Agenda { passes: Deque<Pass>, trace: Trace? = none }
+type Agenda { passes: Deque<Pass> = Deque(), trace: Trace? = none }
 
-fn Agenda.new(starts: [Start]) -> Agenda {
-  var passes = Deque<Pass>()
-  for start in starts {
-    if start.longest >= 2 { passes.push_back(Pass { start, shortest: 2 }) }
-  }
-
-  Agenda { passes }
-}
-
-data GroupAgenda { label: Size, agenda: Agenda }
-
-GroupAgenda is Job {
-  fn group(self) -> Size { @label }
-
-  fn is_finished(self) -> Bool { @agenda.passes.is_empty() }
+fn Agenda.add(edit self, start: Start) {
+  if start.longest >= 2 { @passes.push_back(Pass { start, shortest: 2 }) }
 }
 
 // Groups have nobody in common, so their traces can share the lists that are by person.
@@ -74,6 +61,21 @@ type Lister {
   distances: List<Int?>,
 }
 
+// A listing in progress, with an agenda for each group, by its label.
+type GroupListings { pool: read Pool, lister: Lister, agendas: Map<Size, Agenda> }
+
+GroupListings is Jobs {
+  fn count(self) -> Size { @agendas.size }
+
+  fn group_of(self, job: Int) -> Size { @agendas.key_at(job) }
+
+  fn is_finished(self, job: Int) -> Bool { @agendas.value_at(job).passes.is_empty() }
+
+  fn advance(edit self, job: Int, edit budget: Budget) fails OutOfBudget {
+    @lister.list_by_length(@pool, edit @agendas.value_at(job), edit budget)
+  }
+}
+
 // How often a function has asked whether to follow an offer, forward or backward.
 spec fn offers_weighed() -> Int {
   Lister.people_needed.calls.size + Lister.may_join_circle.calls.size
@@ -87,7 +89,8 @@ pub fn all_candidates(pool: Pool, edit budget: Budget) -> Candidates fails OutOf
   claim offers_weighed() <= old budget.left - budget.left
   claim if succeeds { 100 * result.member_count() <= old budget.left - budget.left }
 
-  var lister = Lister.new(pool), agenda = Agenda.new(pool.starts)
+  var lister = Lister.new(pool), agenda = Agenda {}
+  for start in pool.starts { agenda.add(start) }
   lister.list_by_length(pool, edit agenda, edit budget)
   take lister.found
 }
@@ -101,19 +104,24 @@ pub fn list_candidates(pool: Pool, edit budget: Budget) -> Listing {
   // The budget also limits the memory that the candidates take.
   claim 100 * result.candidates.member_count() <= old budget.left - budget.left
 
-  starts = pool.starts.group_by(start => pool.groups[start.person])
-  var jobs = starts.map((label, own) => GroupAgenda { label, agenda: Agenda.new(own) })
-  var lister = Lister.new(pool)
-  share_equally(edit jobs, edit budget, (edit job, edit share) => {
-    lister.list_by_length(pool, edit job.agenda, edit share)
-  })
+  var listings = GroupListings { pool, lister: Lister.new(pool), agendas: agendas_by_group(pool) }
+  share_equally(edit listings, edit budget)
 
   var crowded = Set<Size>()
-  for job in jobs {
-    if not job.is_finished() { crowded.add(job.group()) }
+  for group, agenda in listings.agendas {
+    if not agenda.passes.is_empty() { crowded.add(group) }
   }
 
-  Listing { candidates: take lister.found, crowded }
+  Listing { candidates: take listings.lister.found, crowded }
+}
+
+fn agendas_by_group(pool: Pool) -> Map<Size, Agenda> {
+  var agendas = Map<Size, Agenda>()
+  for start in pool.starts {
+    agendas.get_or_insert(pool.groups[start.person], Agenda {}).add(start)
+  }
+
+  agendas
 }
 
 fn Lister.new(pool: Pool) -> Lister {

@@ -6,7 +6,7 @@
 
 import ./budget { Budget, OutOfBudget, needed_more_than, steps_paid }
 import ./first_fit { first_fits }
-import ./cluster_search { ClusterSearch, search_clusters }
+import ./cluster_search { ClusterSearch, Searches }
 import ./clusters { ceilings_add_up, find_clusters }
 import ./ledger { Booking, Ledger }
 import ./listing { Listing, list_candidates }
@@ -25,7 +25,7 @@ const fill_in_share = 5
 // What the first two stages found in a pool.
 data Attempt {
   pool: Pool,
-  clusters: List<ClusterSearch>,
+  searches: Searches,
   crowded: Set<Size>,
   // Whether no group was crowded, and every search finished.
   is_best: Bool,
@@ -34,7 +34,7 @@ data Attempt {
 }
 
 fn Attempt.book_best(self, edit draft: Ledger) {
-  for cluster in @clusters { cluster.book_best(@pool, edit draft) }
+  for cluster in @searches.clusters { cluster.book_best(@pool, edit draft) }
 }
 
 // Whether the candidates were listed once and in full, and every cluster's search ran to its end.
@@ -45,9 +45,8 @@ pub spec fn search_finished() -> Bool {
 }
 
 spec fn searched_to_the_end() -> Bool {
-  search_clusters.calls.size == 1 and every search_clusters(clusters, _) returned _ {
-    every cluster in clusters { cluster.search.is_finished() }
-  }
+  Searches.run.calls.size == 1
+    and every Searches.run(searches, _) returned _ { searches.have_finished() }
 }
 
 // Whether some work didn't fit in the budget, or in a third of it if a group was crowded.
@@ -112,26 +111,27 @@ fn search_stage(take pool: Pool, take listing: Listing, edit budget: Budget) -> 
   claim if listing.is_complete() { result.is_best or needed_more_than(budget.left) }
   claim budget.left + steps_paid() == old budget.left
 
-  found = find_clusters(listing.candidates)
-  var clusters = found.map(cluster => ClusterSearch.new(cluster, pool))
+  clusters = find_clusters(listing.candidates)
+  var searches = Searches { clusters: clusters.map(cluster => ClusterSearch.new(cluster, pool)) }
   budget.with_part(
     if listing.is_complete() { 1 } else { 2 },
-    (edit part) => search_clusters(edit clusters, edit part),
+    (edit part) => searches.run(edit part),
   )
 
-  spec ceilings = clusters.map(cluster => cluster.search.ceiling())
-  proof ceilings_add_up(found, ceilings, listing.candidates)
+  spec ceilings = searches.clusters.map(cluster => cluster.search.ceiling())
+  proof ceilings_add_up(clusters, ceilings, listing.candidates)
 
   Attempt {
-    is_best: listing.is_complete() and clusters.all(cluster => cluster.is_finished()),
+    is_best: listing.is_complete()
+      and searches.clusters.all(cluster => cluster.search.is_finished()),
     // A search's ceiling says nothing about candidates that it wasn't given.
     ceiling: if listing.is_complete() {
-      clusters.sum(cluster => cluster.search.ceiling())
+      searches.clusters.sum(cluster => cluster.search.ceiling())
     } else {
       pool.ceiling()
     },
     pool,
-    clusters,
+    searches,
     crowded: listing.crowded,
   }
 }
@@ -152,14 +152,14 @@ fn retry_stage(
   if first.crowded.is_empty() { return }
 
   var served = Set<Size>()
-  for cluster in first.clusters {
-    if first.crowded.has(cluster.group()) {
+  for cluster in first.searches.clusters {
+    if first.crowded.has(cluster.group) {
       cluster.book_best(first.pool, edit draft)
-      served.add(cluster.group())
+      served.add(cluster.group)
     }
   }
 
-  first.clusters.retain(cluster => not served.has(cluster.group()))
+  first.searches.clusters.retain(cluster => not served.has(cluster.group))
 
   // The larger groups come last, so that they get what the smaller ones didn't need.
   their_offers = offers.filter(offer => first.crowded.has(offer.group))
@@ -178,7 +178,7 @@ fn retry_stage(
     })
   }
 
-  search_clusters(edit first.clusters, edit budget)
+  first.searches.run(edit budget)
 }
 
 // The people who are left over in a crowded group may still have some candidates. There are fewer
@@ -201,7 +201,7 @@ fn serve_leftovers(
     latest = search_stage(pool, listing, edit budget)
     latest.book_best(edit draft)
     if latest.crowded.is_empty() { return }
-    has_added = not latest.clusters.is_empty()
+    has_added = not latest.searches.clusters.is_empty()
   }
 
   // An attempt adds little if a few people's candidates use up its listing.

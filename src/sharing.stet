@@ -1,55 +1,58 @@
 // Shares a budget equally among a market's groups. Both the listing and the search use this.
 
-import ./budget { Budget, OutOfBudget, needed_more_than }
+import ./budget { Budget, OutOfBudget, needed_more_than, steps_paid }
 
-// Work for one group that can stop when a payment is refused, and go on later.
-pub trait Job {
-  group(self) -> Size
-  is_finished(self) -> Bool
+// Some jobs, numbered from 0, each of which is for one group. A job stops when a payment is
+// refused, and can go on later.
+pub trait Jobs {
+  count(self) -> Size
+  group_of(self, job: Int) -> Size
+  is_finished(self, job: Int) -> Bool
+  advance(edit self, job: Int, edit budget: Budget) fails OutOfBudget
 }
 
 // Advances the jobs until each has finished, or can't pay for its next turn. Each group gets as
 // many steps as any other, however many jobs it has, and what it doesn't use goes to those that
 // need more.
-pub fn share_equally<J: Job>(
-  edit jobs: [J],
-  edit budget: Budget,
-  advance: fn(edit J, edit Budget) fails OutOfBudget,
-) {
-  all = List.filled_by(jobs.size, at => at)
-  var unfinished = all.group_by(at => jobs[at].group())
+pub fn share_equally<J: Jobs>(edit jobs: J, edit budget: Budget) {
+  claim budget.left + steps_paid() == old budget.left
+  claim needed_more_than(budget.left) or every job in 0..jobs.count() { jobs.is_finished(job) }
+
+  all = List.filled_by(jobs.count(), job => job)
+  var unfinished = all.group_by(job => jobs.group_of(job))
   while unfinished.size > 1 {
     (group_count, steps_each) = (unfinished.size, budget.left / unfinished.size)
     for _, own in unfinished {
-      budget.with_steps(steps_each, (edit share) => take_turns(edit jobs, own, edit share, advance))
+      budget.with_steps(steps_each, (edit share) => take_turns(edit jobs, own, edit share))
     }
 
-    unfinished.retain((_, own) => own.any(at => not jobs[at].is_finished()))
+    unfinished.retain((_, own) => own.any(job => not jobs.is_finished(job)))
     if unfinished.size == group_count { break }
   }
 
   // What's left has just one group to go to, or is too little to be of use if it's divided.
-  take_turns(edit jobs, all, edit budget, advance)
+  take_turns(edit jobs, all, edit budget)
 }
 
-// The jobs at these positions take turns, so that a hard one can't use up the easy ones' steps.
-fn take_turns<J: Job>(
-  edit jobs: [J],
-  positions: [Int],
-  edit budget: Budget,
-  advance: fn(edit J, edit Budget) fails OutOfBudget,
-) {
+// The chosen jobs take turns, so that a hard one can't use up the steps of the easy ones.
+fn take_turns<J: Jobs>(edit jobs: J, chosen: [Int], edit budget: Budget) {
+  claim budget.left + steps_paid() == old budget.left
+  claim jobs.count() == (old jobs).count()
+  claim needed_more_than(budget.left) or every job in 0..jobs.count() {
+    if chosen.has(job) { jobs.is_finished(job) }
+  }
+
   var waiting = Deque<Int>()
-  for at in positions { waiting.push_back(at) }
-  while waiting.pop_front() is some(at) {
-    invariant needed_more_than(budget.left) or every other, job in jobs {
-      if positions.has(other) { job.is_finished() or waiting.items().has(other) }
+  for job in chosen { waiting.push_back(job) }
+  while waiting.pop_front() is some(job) {
+    invariant needed_more_than(budget.left) or every other in 0..jobs.count() {
+      if chosen.has(other) { jobs.is_finished(other) or waiting.items().has(other) }
     }
 
-    if jobs[at].is_finished() { continue }
+    if jobs.is_finished(job) { continue }
 
     // What's left may still be enough for a smaller job.
-    advance(edit jobs[at], edit budget) catch OutOfBudget(_) { continue }
-    waiting.push_back(at)
+    jobs.advance(job, edit budget) catch OutOfBudget(_) { continue }
+    waiting.push_back(job)
   }
 }
