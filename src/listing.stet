@@ -43,7 +43,15 @@ fn Trace.new(person: u32) -> Trace {
 // What's left to list from some starts. `trace` is of the first pass, if that has begun.
 type Agenda { passes: Deque<Pass> = Deque(), trace: Trace? = none }
 
+spec fn Agenda.has(self, start: Start) -> Bool {
+  any pass in @passes.items() { pass.start == start }
+}
+
 fn Agenda.add(edit self, start: Start) {
+  claim every other: Start {
+    @has(other) == ((old self).has(other) or (other == start and start.longest >= 2))
+  }
+
   if start.longest >= 2 { @passes.push_back(Pass { start, shortest: 2 }) }
 }
 
@@ -61,6 +69,10 @@ type Lister {
   distances: List<Int?>,
 }
 
+spec fn is_waiting(start: Start, agendas: Map<Size, Agenda>) -> Bool {
+  any at in 0..agendas.size { agendas.value_at(at).has(start) }
+}
+
 // A listing in progress, with an agenda for each group, by its label.
 type GroupListings { pool: read Pool, lister: Lister, agendas: Map<Size, Agenda> }
 
@@ -72,13 +84,56 @@ GroupListings is Jobs {
   fn is_finished(self, job: Int) -> Bool { @agendas.value_at(job).passes.is_empty() }
 
   fn advance(edit self, job: Int, edit budget: Budget) fails OutOfBudget {
+    claim every start: Start {
+      if is_waiting(start, old @agendas) {
+        is_waiting(start, @agendas) or was_traced_in_full(start)
+      }
+    }
+
     @lister.list_by_length(@pool, edit @agendas.value_at(job), edit budget)
   }
+}
+
+// Takes the listings as far as the budget allows.
+fn GroupListings.run(edit self, edit budget: Budget) {
+  claim every start: Start {
+    if is_waiting(start, old @agendas) { is_waiting(start, @agendas) or was_traced_in_full(start) }
+  }
+
+  share_equally(edit self, edit budget)
+}
+
+fn GroupListings.crowded(self) -> Set<Size> {
+  claim every start: Start {
+    if result.is_empty() { not is_waiting(start, @agendas) }
+  }
+
+  var crowded = Set<Size>()
+  for group, agenda in @agendas {
+    if not agenda.passes.is_empty() { crowded.add(group) }
+  }
+
+  crowded
 }
 
 // How often a function has asked whether to follow an offer, forward or backward.
 spec fn offers_weighed() -> Int {
   Lister.people_needed.calls.size + Lister.may_join_circle.calls.size
+}
+
+// Whether a function has traced every one of the pool's starts, in every group, as far as it goes.
+spec fn ran_to_the_end(pool: Pool) -> Bool {
+  every start in pool.starts { was_traced_in_full(start) }
+}
+
+// Whether a pass from this start has ended that reached its limit, or found no longer path.
+spec fn was_traced_in_full(start: Start) -> Bool {
+  start.longest < 2
+    or any Lister.trace_from(_, _, traced, _, trace, _) returned _ {
+      traced.kind == start.kind
+        and traced.person == start.person
+        and (traced.longest == start.longest or not trace.may_go_on)
+    }
 }
 
 // Lists every candidate, the shorter ones first.
@@ -87,16 +142,24 @@ pub fn all_candidates(pool: Pool, edit budget: Budget) -> Candidates fails OutOf
   claim if fails { needed_more_than(budget.left) }
   claim budget.left + steps_paid() == old budget.left
   claim offers_weighed() <= old budget.left - budget.left
+  claim if succeeds { ran_to_the_end(pool) }
   claim if succeeds { 100 * result.member_count() <= old budget.left - budget.left }
 
   var lister = Lister.new(pool), agenda = Agenda {}
-  for start in pool.starts { agenda.add(start) }
+  for at, start in pool.starts {
+    invariant every other in pool.starts[..at] { other.longest < 2 or agenda.has(other) }
+
+    agenda.add(start)
+  }
+
   lister.list_by_length(pool, edit agenda, edit budget)
   take lister.found
 }
 
 // Lists as much as it can, sharing the budget equally among the groups.
 pub fn list_candidates(pool: Pool, edit budget: Budget) -> Listing {
+  // A listing is called complete only if every group's ran to its end.
+  claim if result.is_complete() { ran_to_the_end(pool) }
   claim result.is_complete() or needed_more_than(budget.left)
   claim budget.left + steps_paid() == old budget.left
   claim offers_weighed() <= old budget.left - budget.left
@@ -105,19 +168,17 @@ pub fn list_candidates(pool: Pool, edit budget: Budget) -> Listing {
   claim 100 * result.candidates.member_count() <= old budget.left - budget.left
 
   var listings = GroupListings { pool, lister: Lister.new(pool), agendas: agendas_by_group(pool) }
-  share_equally(edit listings, edit budget)
-
-  var crowded = Set<Size>()
-  for group, agenda in listings.agendas {
-    if not agenda.passes.is_empty() { crowded.add(group) }
-  }
-
-  Listing { candidates: take listings.lister.found, crowded }
+  listings.run(edit budget)
+  Listing { crowded: listings.crowded(), candidates: take listings.lister.found }
 }
 
 fn agendas_by_group(pool: Pool) -> Map<Size, Agenda> {
+  claim every start in pool.starts { start.longest < 2 or is_waiting(start, result) }
+
   var agendas = Map<Size, Agenda>()
-  for start in pool.starts {
+  for at, start in pool.starts {
+    invariant every other in pool.starts[..at] { other.longest < 2 or is_waiting(other, agendas) }
+
     agendas.get_or_insert(pool.groups[start.person], Agenda {}).add(start)
   }
 
@@ -153,6 +214,12 @@ fn Lister.list_by_length(edit self, pool: Pool, edit agenda: Agenda, edit budget
   claim offers_weighed() <= old budget.left - budget.left
   claim 100 * (@found.member_count() - (old @found).member_count()) <= old budget.left - budget.left
 
+  // A start stays on the agenda until its last pass has ended.
+  claim if succeeds { agenda.passes.is_empty() }
+  claim every start: Start {
+    if (old agenda).has(start) { agenda.has(start) or was_traced_in_full(start) }
+  }
+
   while agenda.passes.first() is some(Pass { start, shortest }) {
     longest = min(shortest + shortest / 8, start.longest)
     if agenda.trace is none { agenda.trace = Trace.new(start.person) }
@@ -176,8 +243,12 @@ fn Lister.trace_from(
   edit trace: Trace,
   edit budget: Budget,
 ) fails OutOfBudget {
+  claim fails == Budget.spend failed _
+  claim if fails { needed_more_than(budget.left) }
+  claim if succeeds { trace.path.is_empty() }
   claim budget.left + steps_paid() == old budget.left
   claim offers_weighed() <= old budget.left - budget.left
+  claim 100 * (@found.member_count() - (old @found).member_count()) <= old budget.left - budget.left
 
   far = if start.kind is :circle {
     @measure_distances(start, edit trace, edit budget)
