@@ -8,18 +8,19 @@ import ./src/market
 import ./src/plan
 import ./src/swap
 import ./src/terms
+import ./src/refusals
 
 pub type Market = market.Market
 pub type DoneSwap = market.DoneSwap
 pub type Limits = market.Limits
-pub type UnknownPerson = market.UnknownPerson
-pub type WithdrawnPerson = market.WithdrawnPerson
-pub type CantTakeBack = market.CantTakeBack
-pub type NotConfirmed = market.NotConfirmed
-pub type ConfirmedTooLong = market.ConfirmedTooLong
+pub type UnknownPerson = refusals.UnknownPerson
+pub type WithdrawnPerson = refusals.WithdrawnPerson
+pub type CantTakeBack = refusals.CantTakeBack
+pub type NotConfirmed = refusals.NotConfirmed
+pub type ConfirmedTooLong = refusals.ConfirmedTooLong
 pub type Offer = terms.Offer
-pub type BadOffer = terms.BadOffer
-pub type Refusal = terms.Refusal
+pub type BadOffer = refusals.BadOffer
+pub type Refusal = refusals.Refusal
 pub type Plan = plan.Plan
 pub type Quality = plan.Quality
 pub type Swap = swap.Swap

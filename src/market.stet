@@ -7,14 +7,15 @@ import ./offer_edits { are_in_step, remove_offer, remove_offers_of, set_offer }
 import ./plan { Plan, are_separate, follows_the_rules, keeps_all }
 import ./planner { budget_ran_out, propose, quality_is_true, search_finished }
 import ./pool { Pool }
+import ./refusals {
+  BadOffer, CantTakeBack, ConfirmedTooLong, NotConfirmed, Refusal, UnknownPerson, WithdrawnPerson,
+}
 import ./relaxation { Relaxation }
 import ./roster { Roster }
 import ./search { Search }
 import ./groups { find_groups }
 import ./swap { Handover, Swap }
-import ./terms {
-  BadOffer, Offer, Refusal, Terms, are_consistent, are_values_of, is_named_in, values_of,
-}
+import ./terms { Offer, Terms, are_consistent, are_values_of, is_named_in, values_of }
 
 part proofs/market
 
@@ -71,45 +72,6 @@ pub data Limits { longest_circle: Size, longest_chain: Size }
 
 spec fn Limits.admit(self, swap: Swap) -> Bool {
   swap.people.size <= if swap.kind is :circle { @longest_circle } else { @longest_chain }
-}
-
-pub data UnknownPerson { name: Text }
-
-UnknownPerson is Shown {
-  fn text(self) -> Text { "{@name} is in no offer, and isn't a donor" }
-}
-
-pub data WithdrawnPerson { name: Text }
-
-WithdrawnPerson is Shown {
-  fn text(self) -> Text { "{@name} has withdrawn" }
-}
-
-pub type CantTakeBack = not_standing(Handover) | in_confirmed_swap(Handover)
-
-CantTakeBack is Shown {
-  fn text(self) -> Text {
-    match self {
-      :not_standing(offer) => "no offer stands from {offer.giver} to {offer.receiver}"
-      :in_confirmed_swap(offer) =>
-        "a confirmed swap uses the offer from {offer.giver} to {offer.receiver}"
-    }
-  }
-}
-
-pub data NotConfirmed { swap: Swap }
-
-NotConfirmed is Shown {
-  fn text(self) -> Text { "{@swap} isn't confirmed as it's written" }
-}
-
-// `swap` is confirmed, and has more people than the `limit` that was asked for.
-pub data ConfirmedTooLong { swap: Swap, limit: Size }
-
-ConfirmedTooLong is Shown {
-  fn text(self) -> Text {
-    "{@swap} is confirmed, and is longer than a limit of {@limit}"
-  }
 }
 
 // Both limits count people, including a chain's donor. Chains have the same limit as circles unless

@@ -1,42 +1,10 @@
 // A market's offers, donors and limits, and which swaps they allow.
 
+import ./refusals { BadOffer, Refusal }
 import ./swap { Kind, Swap }
 
 // The giver's item suits the receiver, and handing it over is worth `value`.
 pub data Offer { giver: Text, receiver: Text, value: u32 = 1 }
-
-pub type BadOffer = to_self(Offer) | conflicting_value(Offer)
-
-BadOffer is Shown {
-  fn text(self) -> Text {
-    match self {
-      :to_self(offer) => "{offer.giver} has an offer to themselves"
-      :conflicting_value(offer) => "the offer from {offer.giver} to {offer.receiver} has two values"
-    }
-  }
-}
-
-// Why a swap can't take place. `too_long` holds the limit, and the others hold names.
-pub type Refusal =
-  | too_short
-  | too_long(Size)
-  | not_a_donor(Text)
-  | withdrawn(Text)
-  | takes_part_twice(Text)
-  | not_offered(Text, Text)
-
-Refusal is Shown {
-  fn text(self) -> Text {
-    match self {
-      :too_short => "a swap needs at least two people"
-      :too_long(limit) => "the swap is longer than its limit of {limit}"
-      :not_a_donor(person) => "{person} isn't a donor, so can't start a chain"
-      :withdrawn(person) => "{person} has withdrawn"
-      :takes_part_twice(person) => "{person} would take part twice"
-      :not_offered(giver, receiver) => "there's no offer from {giver} to {receiver}"
-    }
-  }
-}
 
 // `donors` keeps people who have withdrawn, so that their chains are refused for that reason.
 pub data Terms {
@@ -82,15 +50,6 @@ pub fn values_of(offers: [Offer]) -> Map<(Text, Text), u32> fails BadOffer {
   }
 
   values
-}
-
-pub spec fn BadOffer.is_true_of(self, offers: [Offer]) -> Bool {
-  match self {
-    :to_self(offer) => offers.has(offer) and offer.giver == offer.receiver
-    :conflicting_value(offer) => offers.has(offer) and any other in offers {
-      other.giver == offer.giver and other.receiver == offer.receiver and other.value != offer.value
-    }
-  }
 }
 
 pub spec fn is_named_in(person: Str, offers: [Offer]) -> Bool {
