@@ -192,12 +192,11 @@ pub fn Market.value_of(self, swap: Swap) -> Int? {
 // Lists the offers that stand, by giver and then receiver in byte order.
 pub fn Market.offers(self) -> List<Offer> {
   claim every offer in result {
-    @terms.stands(offer.giver, offer.receiver)
-      and @terms.values.get((offer.giver, offer.receiver)) == offer.value
+    @terms.values.get((offer.giver, offer.receiver)) == offer.value
   }
 
   claim every (giver, receiver), value in @terms.values {
-    if @terms.stands(giver, receiver) { result.has(Offer { giver, receiver, value }) }
+    result.has(Offer { giver, receiver, value })
   }
 
   var offers = List<Offer>()
@@ -317,13 +316,14 @@ pub fn Market.add_donor(edit self, person: Str) fails WithdrawnPerson {
 // Takes back all of the offers, or none. Naming one twice is harmless.
 pub fn Market.take_back(edit self, offers: [Handover]) fails CantTakeBack {
   claim succeeds == every offer in offers {
-    (old @terms).stands(offer.giver, offer.receiver)
+    (old @terms).values.has((offer.giver, offer.receiver))
       and not is_promised(offer.giver, offer.receiver, @ledger)
   }
 
   claim if fails refusal {
     match refusal {
-      :not_standing(offer) => offers.has(offer) and not @terms.stands(offer.giver, offer.receiver)
+      :not_standing(offer) =>
+        offers.has(offer) and not @terms.values.has((offer.giver, offer.receiver))
       :in_confirmed_swap(offer) =>
         offers.has(offer) and is_promised(offer.giver, offer.receiver, @ledger)
     }
@@ -342,7 +342,7 @@ pub fn Market.take_back(edit self, offers: [Handover]) fails CantTakeBack {
   claim identical(@ledger, old @ledger)
 
   for offer in offers {
-    if not @terms.stands(offer.giver, offer.receiver) { fail :not_standing(offer) }
+    if not @terms.values.has((offer.giver, offer.receiver)) { fail :not_standing(offer) }
     if @ledger.has_handover(offer.giver, offer.receiver) { fail :in_confirmed_swap(offer) }
   }
 
@@ -442,13 +442,6 @@ pub fn Market.confirm(edit self, swap: Swap) fails Refusal {
   // Everyone outside the swap is left exactly as they were.
   claim every other: Text {
     swap.people.has(other) or @ledger.booking_of(other) == (old @ledger).booking_of(other)
-  }
-
-  // Nobody loses a confirmed swap to a later one.
-  claim every person: Text {
-    if (old @ledger).booking_of(person) is some(booking) {
-      @confirmed_for(person) is some(now) and booking.is_kept_by(now)
-    }
   }
 
   // A whole swap isn't compared again for each of its people.

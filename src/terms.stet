@@ -72,10 +72,6 @@ pub spec fn are_values_of(values: Map<(Text, Text), u32>, offers: [Offer]) -> Bo
     }
 }
 
-pub fn Terms.stands(self, giver: Str, receiver: Str) -> Bool {
-  @values.has((giver, receiver)) and not @withdrawn.has(giver) and not @withdrawn.has(receiver)
-}
-
 spec fn are_distinct(people: [Text]) -> Bool {
   every j in 0..people.size {
     every i in 0..j { people[i] != people[j] }
