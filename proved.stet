@@ -23,7 +23,7 @@ pub proof fn nobody_gives_or_receives_twice(terms: Terms, swap: Swap) {
 pub proof fn every_handover_is_wanted(terms: Terms, swap: Swap) {
   require terms.allows(swap)
   claim every handover in swap.handovers() {
-    terms.values.has((handover.giver, handover.receiver))
+    terms.offers.values.has((handover.giver, handover.receiver))
       and not terms.withdrawn.has(handover.giver)
       and not terms.withdrawn.has(handover.receiver)
   }

@@ -1,9 +1,10 @@
 import random
+import ./groups { find_groups }
 import ./ledger { Booking, Ledger }
 import ./listing { all_candidates }
+import ./offer_book { Offer }
 import ./plan { follows_the_rules }
-import ./groups { GroupedOffer }
-import ./terms { Offer, Terms }
+import ./terms { Terms }
 
 fn random_terms(edit rng: random.Rng) -> Terms {
   offers = List.filled_by(rng.below(30), _ => {
@@ -15,7 +16,7 @@ fn random_terms(edit rng: random.Rng) -> Terms {
 }
 
 fn pool_of(terms: Terms, ledger: Ledger) -> Pool {
-  Pool.new(terms, List.filled_by(terms.values.size, at => GroupedOffer { at, group: 0 }), ledger)
+  Pool.new(terms, find_groups(terms.offers), ledger)
 }
 
 test "the first fits follow the rules, and leave no candidate among the others" (seed: u32) {

@@ -2,7 +2,7 @@
 // plan's budget.
 
 import graph { UnionFind }
-import ./roster { Roster }
+import ./offer_book { OfferBook }
 
 // An offer's position among the market's, and the label of its group.
 pub data GroupedOffer { at: Size, group: Size }
@@ -11,16 +11,17 @@ pub data GroupedOffer { at: Size, group: Size }
 //
 // Offers count even if their people have confirmed swaps. Otherwise one confirmation could split a
 // crowd into many groups, and so shrink everyone else's share.
-pub fn find_groups(people: Roster, offer_count: Size) -> List<GroupedOffer> {
-  claim result.size == offer_count and every at, offer in result { offer.at == at }
+pub fn find_groups(offers: OfferBook) -> List<GroupedOffer> {
+  claim result.size == offers.values.size and every at, offer in result { offer.at == at }
 
   var linked = UnionFind.new()
-  for at in 0..offer_count {
-    _ = linked.union(people.number_at(2 * at), people.number_at(2 * at + 1))
+  for at in 0..offers.values.size {
+    (giver, receiver) = offers.people_at(at)
+    _ = linked.union(giver, receiver)
   }
 
-  List.filled_by(offer_count, at => GroupedOffer {
-    at,
-    group: linked.find(people.number_at(2 * at)),
+  List.filled_by(offers.values.size, at => {
+    (giver, _) = offers.people_at(at)
+    GroupedOffer { at, group: linked.find(giver) }
   })
 }

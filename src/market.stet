@@ -1,9 +1,10 @@
 // A market's state: its terms, what has been confirmed and who has withdrawn.
 
 import ./budget { Budget, OutOfBudget, default_budget, needed_more_than, steps_paid }
+import ./groups { find_groups }
 import ./ledger { Booking, Ledger }
 import ./listing { all_candidates, steps_per_member }
-import ./offer_edits { are_in_step, remove_offer, remove_offers_of, set_offer }
+import ./offer_book { Offer, are_consistent, are_values_of, is_named_in, values_of }
 import ./plan { Plan, are_separate, follows_the_rules, keeps_all }
 import ./planner { budget_ran_out, propose, quality_is_true, search_finished }
 import ./pool { Pool }
@@ -11,18 +12,15 @@ import ./refusals {
   BadOffer, CantTakeBack, ConfirmedTooLong, NotConfirmed, Refusal, UnknownPerson, WithdrawnPerson,
 }
 import ./relaxation { Relaxation }
-import ./roster { Roster }
 import ./search { Search }
-import ./groups { find_groups }
 import ./swap { Handover, Swap }
-import ./terms { Offer, Terms, are_consistent, are_values_of, is_named_in, values_of }
+import ./terms { Terms }
 
 part proofs/market
 
-pub type Market { terms: Terms, people: Roster, ledger: Ledger, history: List<DoneSwap> }
-  claim are_in_step(@terms.values, @people, @terms.values.size)
+pub type Market { terms: Terms, ledger: Ledger, history: List<DoneSwap> }
   // Only offers that stand are kept, so no other can cost steps or give a swap a value.
-  claim every (giver, receiver), _ in @terms.values {
+  claim every (giver, receiver), _ in @terms.offers.values {
     not @terms.withdrawn.has(giver) and not @terms.withdrawn.has(receiver)
   }
   // Whoever withdraws, each swap that's still confirmed can take place.
@@ -32,11 +30,11 @@ pub type Market { terms: Terms, people: Roster, ledger: Ledger, history: List<Do
   // Nobody loses the right to withdraw, and no withdrawal is undone.
   claim every method {
     every person: Text {
-      if (old @people).has(person) { @people.has(person) }
+      if (old @terms).knows(person) { @terms.knows(person) }
     }
   }
   claim every method except [add_offers, add_donor] {
-    every person: Text { @people.has(person) == (old @people).has(person) }
+    every person: Text { @terms.knows(person) == (old @terms).knows(person) }
   }
   claim every method {
     every person in old @terms.withdrawn { @terms.withdrawn.has(person) }
@@ -56,7 +54,7 @@ pub type Market { terms: Terms, people: Roster, ledger: Ledger, history: List<Do
   claim every method except [mark_done] { identical(@history, old @history) }
   // An offer that has ended comes back only by being added again.
   claim every method except [add_offers] {
-    every pair, value in @terms.values { (old @terms.values).get(pair) == value }
+    every pair, value in @terms.offers.values { (old @terms.offers.values).get(pair) == value }
   }
   claim every method except [set_limits] { @limits() == (old self).limits() }
   // A refused change leaves the market exactly as it was.
@@ -84,7 +82,7 @@ pub fn Market.new(
 ) -> Market fails BadOffer {
   claim succeeds == are_consistent(offers)
   claim if succeeds {
-    are_values_of(result.terms.values, offers)
+    are_values_of(result.terms.offers.values, offers)
       and result.terms.longest_circle == longest_circle
       and result.terms.longest_chain == (longest_chain else longest_circle)
       and every person: Text { result.terms.donors.has(person) == donors.has(person) }
@@ -93,7 +91,7 @@ pub fn Market.new(
   // These are the people who may withdraw.
   claim if succeeds {
     every person: Text {
-      result.people.has(person) == (donors.has(person) or is_named_in(person, offers))
+      result.terms.knows(person) == (donors.has(person) or is_named_in(person, offers))
     }
   }
 
@@ -104,29 +102,7 @@ pub fn Market.new(
   }
 
   terms = Terms.new(offers, donors, longest_circle, longest_chain else longest_circle)
-  var people = Roster.new()
-  for at, donor in donors {
-    invariant people.mention_count() == 0
-    invariant every person: Text { people.has(person) == donors[..at].has(person) }
-
-    people.add(donor)
-  }
-
-  spec var count = 0
-  for (giver, receiver), _ in terms.values {
-    invariant count + _rest.size() == terms.values.size
-    invariant are_in_step(terms.values, people, count)
-    invariant every donor in donors { people.has(donor) }
-    invariant every person: Text {
-      if people.has(person) { donors.has(person) or is_named_in(person, offers) }
-    }
-
-    spec count += 1
-    people.push_mention(giver)
-    people.push_mention(receiver)
-  }
-
-  Market { terms, people, ledger: Ledger.new(), history: [] }
+  Market { terms, ledger: Ledger.new(), history: [] }
 }
 
 // Searches for the most valuable plan that keeps the confirmed swaps. If the budget runs out, it
@@ -146,7 +122,7 @@ pub fn Market.plan(self, budget: Size = default_budget) -> Plan uses nothing {
   // `Search.advance` is proved to pay for each round.
   claim never uses Relaxation.improve except [Search.advance]
 
-  plan = propose(@terms, find_groups(@people, @terms.values.size), @ledger, budget)
+  plan = propose(@terms, find_groups(@terms.offers), @ledger, budget)
   if not follows_the_rules(plan.swaps, @terms, @ledger) { panic("the search broke a rule") }
   plan
 }
@@ -162,7 +138,7 @@ pub fn Market.candidates(self, budget: Size = default_budget) -> List<Swap> fail
   // The budget limits the size of the answer.
   claim if succeeds { 100 * result.sum(swap => swap.people.size) <= budget }
 
-  pool = Pool.new(@terms, find_groups(@people, @terms.values.size), @ledger)
+  pool = Pool.new(@terms, find_groups(@terms.offers), @ledger)
   var steps = Budget.new(budget)
   found = all_candidates(pool, edit steps)
 
@@ -192,15 +168,18 @@ pub fn Market.value_of(self, swap: Swap) -> Int? {
 // Lists the offers that stand, by giver and then receiver in byte order.
 pub fn Market.offers(self) -> List<Offer> {
   claim every offer in result {
-    @terms.values.get((offer.giver, offer.receiver)) == offer.value
+    @terms.offers.values.get((offer.giver, offer.receiver)) == offer.value
   }
 
-  claim every (giver, receiver), value in @terms.values {
+  claim every (giver, receiver), value in @terms.offers.values {
     result.has(Offer { giver, receiver, value })
   }
 
   var offers = List<Offer>()
-  for (giver, receiver), value in @terms.values { offers.push(Offer { giver, receiver, value }) }
+  for (giver, receiver), value in @terms.offers.values {
+    offers.push(Offer { giver, receiver, value })
+  }
+
   offers.sort_by(offer => (offer.giver[..], offer.receiver[..]))
   offers
 }
@@ -260,22 +239,22 @@ pub fn Market.add_offers(edit self, offers: [Offer]) fails BadOffer | WithdrawnP
 
   claim if succeeds {
     every offer in offers {
-      @terms.values.get((offer.giver, offer.receiver)) == offer.value
+      @terms.offers.values.get((offer.giver, offer.receiver)) == offer.value
     }
   }
 
   claim every pair: (Text, Text) {
-    @terms.values.get(pair) == (old @terms.values).get(pair)
+    @terms.offers.values.get(pair) == (old @terms.offers.values).get(pair)
       or any offer in offers { pair == (offer.giver, offer.receiver) }
   }
 
   claim if succeeds {
     every person: Text {
-      @people.has(person) == ((old @people).has(person) or is_named_in(person, offers))
+      @terms.knows(person) == ((old @terms).knows(person) or is_named_in(person, offers))
     }
   }
 
-  claim identical(@terms, Terms { ..old @terms, values: @terms.values })
+  claim identical(@terms, Terms { ..old @terms, offers: @terms.offers })
   claim identical(@ledger, old @ledger)
 
   _ = values_of(offers)  // This refuses what `Market.new` would.
@@ -286,10 +265,10 @@ pub fn Market.add_offers(edit self, offers: [Offer]) fails BadOffer | WithdrawnP
 
   for count, offer in offers {
     invariant every other in offers[..count] {
-      @terms.values.get((other.giver, other.receiver)) == other.value
+      @terms.offers.values.get((other.giver, other.receiver)) == other.value
     }
 
-    set_offer(edit @terms.values, edit @people, offer)
+    @terms.offers.set(offer)
   }
 }
 
@@ -300,7 +279,7 @@ pub fn Market.add_donor(edit self, person: Str) fails WithdrawnPerson {
   claim if succeeds {
     every other: Text {
       @terms.donors.has(other) == (other == person or (old @terms.donors).has(other))
-        and @people.has(other) == (other == person or (old @people).has(other))
+        and @terms.knows(other) == (other == person or (old @terms).knows(other))
     }
   }
 
@@ -310,58 +289,42 @@ pub fn Market.add_donor(edit self, person: Str) fails WithdrawnPerson {
   if @terms.withdrawn.has(person) { fail WithdrawnPerson { name: person } }
 
   @terms.donors.add(person)
-  @people.add(person)
 }
 
 // Takes back all of the offers, or none. Naming one twice is harmless.
 pub fn Market.take_back(edit self, offers: [Handover]) fails CantTakeBack {
   claim succeeds == every offer in offers {
-    (old @terms).values.has((offer.giver, offer.receiver))
+    (old @terms.offers.values).has((offer.giver, offer.receiver))
       and not is_promised(offer.giver, offer.receiver, @ledger)
   }
 
   claim if fails refusal {
     match refusal {
       :not_standing(offer) =>
-        offers.has(offer) and not @terms.values.has((offer.giver, offer.receiver))
+        offers.has(offer) and not @terms.offers.values.has((offer.giver, offer.receiver))
       :in_confirmed_swap(offer) =>
         offers.has(offer) and is_promised(offer.giver, offer.receiver, @ledger)
     }
   }
 
   claim if succeeds {
-    every offer in offers { not @terms.values.has((offer.giver, offer.receiver)) }
+    every offer in offers { not @terms.offers.values.has((offer.giver, offer.receiver)) }
   }
 
   claim every pair: (Text, Text) {
-    @terms.values.get(pair) == (old @terms.values).get(pair)
+    @terms.offers.values.get(pair) == (old @terms.offers.values).get(pair)
       or any offer in offers { pair == (offer.giver, offer.receiver) }
   }
 
-  claim identical(@terms, Terms { ..old @terms, values: @terms.values })
+  claim identical(@terms, Terms { ..old @terms, offers: @terms.offers })
   claim identical(@ledger, old @ledger)
 
   for offer in offers {
-    if not @terms.values.has((offer.giver, offer.receiver)) { fail :not_standing(offer) }
+    if not @terms.offers.values.has((offer.giver, offer.receiver)) { fail :not_standing(offer) }
     if @ledger.has_handover(offer.giver, offer.receiver) { fail :in_confirmed_swap(offer) }
   }
 
-  for count, offer in offers {
-    invariant are_in_step(@terms.values, @people, @terms.values.size)
-    invariant every person: Text { @people.has(person) == (old @people).has(person) }
-    invariant every pair: (Text, Text) {
-      @terms.values.get(pair)
-        == if offers[..count].any(other => pair == (other.giver, other.receiver)) {
-          none
-        } else {
-          (old @terms.values).get(pair)
-        }
-    }
-
-    if @terms.values.position((offer.giver, offer.receiver)) is some(at) {
-      remove_offer(edit @terms.values, edit @people, at)
-    }
-  }
+  @terms.offers.remove(offers)
 
   prove every person: Text {
     if @ledger.booking_of(person) is some(booking) { @terms.allows(booking.swap) }
@@ -479,41 +442,24 @@ pub fn Market.mark_done(edit self, swap: Swap) fails NotConfirmed {
 
   claim if succeeds {
     every pair: (Text, Text) {
-      @terms.values.has(pair)
-        == ((old @terms.values).has(pair)
+      @terms.offers.values.has(pair)
+        == ((old @terms.offers.values).has(pair)
           and not swap.people.has(pair.0)
           and not swap.people.has(pair.1))
     }
   }
 
-  claim identical(@terms, Terms { ..old @terms, values: @terms.values, donors: @terms.donors })
+  claim identical(@terms, Terms { ..old @terms, offers: @terms.offers, donors: @terms.donors })
 
   first = swap.people.first() else fail NotConfirmed { swap }
   if @confirmed_for(first) != swap { fail NotConfirmed { swap } }
 
+  proof allowed_people_were_named(@terms, swap)
+
   value = @value_of(swap) else panic("a confirmed swap uses only offers")
   @history.push(DoneSwap { swap, value })
   _ = @ledger.release(first)
-  for count, person in swap.people {
-    invariant are_in_step(@terms.values, @people, @terms.values.size)
-    invariant every other: Text { @people.has(other) == (old @people).has(other) }
-    invariant every other: Text {
-      @terms.donors.has(other)
-        == ((old @terms.donors).has(other) and not swap.people[..count].has(other))
-    }
-
-    invariant every pair: (Text, Text) {
-      @terms.values.get(pair)
-        == if swap.people[..count].has(pair.0) or swap.people[..count].has(pair.1) {
-          none
-        } else {
-          (old @terms.values).get(pair)
-        }
-    }
-
-    @terms.donors.swap_remove(person)
-    remove_offers_of(edit @terms.values, edit @people, person)
-  }
+  @terms.start_afresh(swap.people)
 }
 
 // Takes a person out of every later plan, and ends their offers. If they were in a confirmed
@@ -521,7 +467,7 @@ pub fn Market.mark_done(edit self, swap: Swap) fails NotConfirmed {
 // confirmed, and a plan may continue the chain from there. So a swap that has taken place has to be
 // marked as done first.
 pub fn Market.withdraw(edit self, person: Str) fails UnknownPerson {
-  claim succeeds == @people.has(person)
+  claim succeeds == @terms.knows(person)
   claim if fails refusal { refusal.name == person }
   claim if succeeds {
     @terms.withdrawn.has(person) and @confirmed_for(person) is none
@@ -534,14 +480,18 @@ pub fn Market.withdraw(edit self, person: Str) fails UnknownPerson {
   // Their offers end, and nobody else's do.
   claim if succeeds {
     every pair: (Text, Text) {
-      @terms.values.get(pair)
-        == if pair.0 == person or pair.1 == person { none } else { (old @terms.values).get(pair) }
+      @terms.offers.values.get(pair)
+        == if pair.0 == person or pair.1 == person {
+          none
+        } else {
+          (old @terms.offers.values).get(pair)
+        }
     }
   }
 
   claim identical(@terms, Terms {
     ..old @terms,
-    values: @terms.values,
+    offers: @terms.offers,
     withdrawn: @terms.withdrawn,
   })
 
@@ -578,10 +528,10 @@ pub fn Market.withdraw(edit self, person: Str) fails UnknownPerson {
   }
 
   // A misspelled name would otherwise leave the real person in the plan.
-  if not @people.has(person) { fail UnknownPerson { name: person } }
+  if not @terms.knows(person) { fail UnknownPerson { name: person } }
 
   @terms.withdrawn.add(person)
-  remove_offers_of(edit @terms.values, edit @people, person)
+  @terms.offers.remove_all_of(person)
   broken = @ledger.release(person) else return
   if part_before(broken, person) is some(swap) { @ledger.book(Booking { swap, is_open: true }) }
 }

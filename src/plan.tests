@@ -1,5 +1,5 @@
 import ./ledger { Booking }
-import ./terms { Offer }
+import ./offer_book { Offer }
 
 // Checks a plan for a market in which a and b have confirmed a swap.
 fn passes(circles: [List<Text>]) -> Bool {

@@ -22,12 +22,12 @@ pub data Pool {
 pub fn Pool.new(terms: Terms, offers: [GroupedOffer], ledger: Ledger) -> Pool {
   var pool = Pool { names: [], groups: [], links: [], starts: [] }, numbers = Map<Text, u32>()
   for offer in offers {
-    (giver, receiver) = terms.values.key_at(offer.at)
+    (giver, receiver) = terms.offers.values.key_at(offer.at)
     if ledger.booking_of(receiver) is none
         and (ledger.booking_of(giver) is none or ledger.open_chain_ending_at(giver) is not none) {
       from = pool.number_of(giver, offer.group, edit numbers)
       to = pool.number_of(receiver, offer.group, edit numbers)
-      pool.links[from].push(Link { receiver: to, value: terms.values.value_at(offer.at) })
+      pool.links[from].push(Link { receiver: to, value: terms.offers.values.value_at(offer.at) })
     }
   }
 

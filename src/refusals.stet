@@ -1,7 +1,7 @@
 // The reasons that a market gives for refusing a change, and their messages.
 
+import ./offer_book { Offer }
 import ./swap { Handover, Swap }
-import ./terms { Offer }
 
 pub type BadOffer = to_self(Offer) | conflicting_value(Offer)
 

@@ -1,15 +1,22 @@
-// Everyone who has ever been in a market, and where its offers mention them. It finds a person's
-// offers without reading anyone else's.
+// A list of mentions of people, which can find one person's without reading anyone else's. It also
+// remembers everyone whom it has ever mentioned.
+//
+// Its only user is `OfferBook`, which keeps two mentions for each offer. The offer at position `at`
+// has mention `2 * at` for its giver, and `2 * at + 1` for its receiver.
 
 part proofs/roster
 
+// Time is only for a proof, and isn't stored. The roster's `clock` ticks as each mention is added,
+// so following `newer` always leads to a later time, and can't go round in a circle. Positions
+// can't show that, since a removal moves the last mention.
 spec data Time { ticks: Int }
 
 // Each person's mentions are linked through one shared list. A set for each person was simpler, but
 // made `Market.new` up to three times slower.
 data Mention { person: u32, newer: u32?, older: u32?, added: ProofOnly<Time> }
 
-// A mention's person is a position in `newest`, from which nobody is ever removed.
+// `newest` has each person's latest mention, if they have any now. A mention's person is a position
+// in it, so nobody is ever removed.
 pub type Roster { newest: Map<Text, u32?>, mentions: List<Mention>, clock: ProofOnly<Time> }
   claim every mention in @mentions {
     mention.person < @newest.size and mention.added.ticks < @clock.ticks
@@ -53,16 +60,6 @@ pub fn Roster.has(self, person: Str) -> Bool { @newest.has(person) }
 
 // The number of the person who is mentioned at this position.
 pub fn Roster.number_at(self, at: Size) -> u32 { @mentions[at].person }
-
-pub fn Roster.add(edit self, person: Str) {
-  claim every other: Text { @has(other) == (other == person or (old self).has(other)) }
-  claim @mention_count() == (old self).mention_count()
-  claim every i: Int, other: Text {
-    @is_mention_of(i, other) == (old self).is_mention_of(i, other)
-  }
-
-  _ = @newest.position_or_insert(person, none)
-}
 
 // Returns the position of one of a person's mentions.
 pub fn Roster.find_mention(self, person: Str) -> u32? {

@@ -4,21 +4,14 @@ test "a roster finds the same mentions as a plain list, and forgets nobody" (see
   var rng = random.new(seed), roster = Roster.new(), names = List<Text>(), known = Set<Text>()
   for _ in 0..200 {
     name = "{rng.below(5)}"
-    match rng.below(5) {
-      0 => {
-        roster.add(name)
-        known.add(name)
-      }
-      1 | 2 if not names.is_empty() => {
-        at = rng.below(names.size)
-        roster.swap_remove_mention(at)
-        _ = names.swap_remove(at)
-      }
-      else => {
-        roster.push_mention(name)
-        names.push(name)
-        known.add(name)
-      }
+    if not names.is_empty() and rng.chance(0.5) {
+      at = rng.below(names.size)
+      roster.swap_remove_mention(at)
+      _ = names.swap_remove(at)
+    } else {
+      roster.push_mention(name)
+      names.push(name)
+      known.add(name)
     }
 
     for person in List.filled_by(5, n => "{n}") {

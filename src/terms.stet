@@ -1,15 +1,12 @@
 // A market's offers, donors and limits, and which swaps they allow.
 
+import ./offer_book { Offer, OfferBook, are_consistent, are_values_of, is_named_in }
 import ./refusals { BadOffer, Refusal }
 import ./swap { Kind, Swap }
 
-// The giver's item suits the receiver, and handing it over is worth `value`.
-pub data Offer { giver: Text, receiver: Text, value: u32 = 1 }
-
 // `donors` keeps people who have withdrawn, so that their chains are refused for that reason.
 pub data Terms {
-  // Each offer's value, by its giver and receiver.
-  values: Map<(Text, Text), u32>,
+  offers: OfferBook,
   donors: Set<Text>,
   longest_circle: Size,
   longest_chain: Size,
@@ -30,46 +27,56 @@ pub fn Terms.new(
       and every person: Text { result.donors.has(person) == donors.has(person) }
   }
 
-  claim if succeeds { are_values_of(result.values, offers) }
-
-  Terms { values: values_of(offers), donors: Set.of(donors), longest_circle, longest_chain }
-}
-
-pub fn values_of(offers: [Offer]) -> Map<(Text, Text), u32> fails BadOffer {
-  claim succeeds == are_consistent(offers)
-  claim if succeeds { are_values_of(result, offers) }
-  claim if fails fault { fault.is_true_of(offers) }
-
-  var values = Map<(Text, Text), u32>()
-  for offer in offers {
-    if offer.giver == offer.receiver { fail :to_self(offer) }
-
-    // Choosing one of two values, or adding them up, would be a guess that changes the plan.
-    value = values.get_or_insert((offer.giver, offer.receiver), offer.value)
-    if value != offer.value { fail :conflicting_value(offer) }
-  }
-
-  values
-}
-
-pub spec fn is_named_in(person: Str, offers: [Offer]) -> Bool {
-  any offer in offers { offer.giver == person or offer.receiver == person }
-}
-
-// Nobody has an offer to themselves, and no offer has two values.
-pub spec fn are_consistent(offers: [Offer]) -> Bool {
-  every a in offers {
-    a.giver != a.receiver and every b in offers {
-      a.giver != b.giver or a.receiver != b.receiver or a.value == b.value
+  claim if succeeds { are_values_of(result.offers.values, offers) }
+  claim if succeeds {
+    every person: Text {
+      result.knows(person) == (donors.has(person) or is_named_in(person, offers))
     }
   }
+
+  Terms { offers: OfferBook.new(offers), donors: Set.of(donors), longest_circle, longest_chain }
 }
 
-pub spec fn are_values_of(values: Map<(Text, Text), u32>, offers: [Offer]) -> Bool {
-  (every offer in offers { values.get((offer.giver, offer.receiver)) == offer.value })
-    and every pair, _ in values {
-      any offer in offers { pair == (offer.giver, offer.receiver) }
+// Whether someone has ever been a donor or in an offer. A donor stops being one only when their
+// swap is done, and so has been in an offer by then.
+pub fn Terms.knows(self, person: Str) -> Bool { @offers.has_named(person) or @donors.has(person) }
+
+// Ends these people's offers, and stops them being donors.
+pub fn Terms.start_afresh(edit self, people: [Text]) {
+  claim identical(self, Terms { ..old self, offers: @offers, donors: @donors })
+  claim every person: Text { @offers.has_named(person) == (old @offers).has_named(person) }
+  claim every person: Text {
+    @donors.has(person) == ((old @donors).has(person) and not people.has(person))
+  }
+
+  claim every pair: (Text, Text) {
+    @offers.values.get(pair)
+      == if people.has(pair.0) or people.has(pair.1) {
+        none
+      } else {
+        (old @offers.values).get(pair)
+      }
+  }
+
+  for count, person in people {
+    invariant every other: Text { @offers.has_named(other) == (old @offers).has_named(other) }
+
+    invariant every other: Text {
+      @donors.has(other) == ((old @donors).has(other) and not people[..count].has(other))
     }
+
+    invariant every pair: (Text, Text) {
+      @offers.values.get(pair)
+        == if people[..count].has(pair.0) or people[..count].has(pair.1) {
+          none
+        } else {
+          (old @offers.values).get(pair)
+        }
+    }
+
+    @donors.swap_remove(person)
+    @offers.remove_all_of(person)
+  }
 }
 
 spec fn are_distinct(people: [Text]) -> Bool {
@@ -83,10 +90,10 @@ pub spec fn Terms.allows(self, swap: Swap) -> Bool {
   people.size >= 2
     and (every person in people { not @withdrawn.has(person) })
     and are_distinct(people)
-    and (every i in 0..people.size - 1 { @values.has((people[i], people[i + 1])) })
+    and (every i in 0..people.size - 1 { @offers.values.has((people[i], people[i + 1])) })
     and match swap.kind {
       :circle =>
-        people.size <= @longest_circle and @values.has((people[people.size - 1], people[0]))
+        people.size <= @longest_circle and @offers.values.has((people[people.size - 1], people[0]))
       :chain => people.size <= @longest_chain and @donors.has(people[0])
     }
 }
@@ -104,7 +111,7 @@ pub spec fn Terms.bears_out(self, refusal: Refusal, swap: Swap) -> Bool {
     :takes_part_twice(person) => any at, other in people {
       other == person and people[..at].has(person)
     }
-    :not_offered(giver, receiver) => not @values.has((giver, receiver))
+    :not_offered(giver, receiver) => not @offers.values.has((giver, receiver))
       and any at in 0..swap.giver_count() {
         people[at] == giver and (people.get(at + 1) else people[0]) == receiver
       }
@@ -133,7 +140,7 @@ pub fn Terms.refusal(self, swap: Swap) -> Refusal? {
 
   for at in 0..swap.giver_count() {
     receiver = people[swap.after(at)]
-    if not @values.has((people[at], receiver)) { return :not_offered(people[at], receiver) }
+    if not @offers.values.has((people[at], receiver)) { return :not_offered(people[at], receiver) }
   }
 
   none
@@ -148,15 +155,17 @@ fn Terms.longest(self, kind: Kind) -> Size {
 
 // Adds up the offers that a swap uses. Returns none if one of its handovers wasn't offered.
 pub fn Terms.value_of(self, swap: Swap) -> Int? {
-  claim (result is not none)
-    == every handover in swap.handovers() { @values.has((handover.giver, handover.receiver)) }
+  claim (result is not none) == every handover in swap.handovers() {
+    @offers.values.has((handover.giver, handover.receiver))
+  }
+
   claim if result is some(total) { total == @worth(swap) }
 
   var total = 0
   for done, handover in swap.handovers() {
     invariant total == range_list(0, done).sum(at => @worth_of_gift(swap.people, at))
 
-    total += try @values.get((handover.giver, handover.receiver))
+    total += try @offers.values.get((handover.giver, handover.receiver))
   }
 
   total
@@ -171,5 +180,5 @@ pub spec fn Terms.worth(self, swap: Swap) -> Int {
 // The offer from the person at this position to the next, or from the last to the first.
 spec fn Terms.worth_of_gift(self, people: [Text], at: Int) -> Int {
   giver = people.get(at) else return 0
-  @values.get((giver, people.get(at + 1) else people[0])) else 0
+  @offers.values.get((giver, people.get(at + 1) else people[0])) else 0
 }

@@ -12,7 +12,7 @@ fn sample(longest_circle: Size = 4, longest_chain: Size = 4) -> Terms {
 }
 
 test "an offer may be repeated, but not with another value or to its own giver" {
-  expect Terms.new([offer("a", "b"), offer("a", "b")], [], 3, 3).values.size == 1
+  expect Terms.new([offer("a", "b"), offer("a", "b")], [], 3, 3).offers.values.size == 1
   expect Terms.new([offer("a", "b"), offer("a", "b", 2)], [], 3, 3) fails :conflicting_value(_)
   expect Terms.new([offer("a", "a")], [], 3, 3) fails :to_self(_)
 }
