@@ -35,6 +35,15 @@ internal fn Swap.after(self, at: Size) -> Int {
   if at + 1 == @people.size { 0 } else { at + 1 }
 }
 
+// Returns as much of the swap as can take place without one of its people.
+internal fn Swap.part_before(self, person: Str) -> Swap? {
+  if @kind is :chain and @people.find(person) is some(at) and at >= 2 {
+    return Swap.chain(@people[..at])
+  }
+
+  none
+}
+
 Swap is Shown {
   fn text(self) -> Text {
     path = @people.join(" -> ")
