@@ -2,7 +2,8 @@
 
 import random
 import swaps { Market, Offer }
-import ./shorthand { circle, crowd, offers, rotating_shifts }
+import ./samples { crowd, rotating_shifts }
+import ./shorthand { circle, offers }
 
 test "everyone on rotating shifts is served, though one person's circles fill the listing" {
   expect Market.new(rotating_shifts(4, 30), 4).plan(budget: 20_000_000).value == 120

@@ -1,8 +1,10 @@
 // Offers that no longer stand.
 
 import random
-import swaps { Handover, Market, Offer, Swap }
-import ./shorthand { best, chain, crowd, offers, rotating_shifts }
+import swaps { Market, Offer, Swap }
+import ./model { without_value }
+import ./samples { crowd, rotating_shifts }
+import ./shorthand { best, chain, offers }
 
 test "a crowd that has left costs the others nothing" {
   (gone, shifts) = (crowd(800), rotating_shifts(4, 30))
@@ -40,10 +42,7 @@ test "however offers end, any budget buys the plan that it did before them" (see
   market.add_offers(added)
   match each(Ending.all) {
     :withdrawn => for person in visitors { market.withdraw(person) }
-    :taken_back => market.take_back(added.map(offer => Handover {
-      giver: offer.giver,
-      receiver: offer.receiver,
-    }))
+    :taken_back => market.take_back(added.map(without_value))
     :done => {
       market.confirm(Swap.circle(visitors))
       market.mark_done(Swap.circle(visitors))

@@ -2,6 +2,7 @@
 
 import random
 import swaps { Handover, Market, Offer, Swap }
+import ./samples { crowd, hard_group }
 import ./shorthand
 
 test "many separate groups are each searched by themselves" {
@@ -43,13 +44,6 @@ test "a plan that serves all of 300 people is found, and known to be best" {
   expect plan.value == 300 and plan.quality is :best
 }
 
-// Its best plan takes far more steps to find than its candidates take to list.
-fn hard_group() -> List<Offer> {
-  var rng = random.new(7)
-  some_offers = everyone_suits_everyone(60).filter(_ => rng.chance(0.2))
-  some_offers.map(offer => Offer { ..offer, value: u32(rng.between(1, 100)) })
-}
-
 test "an easy group doesn't make a plan best while a hard one is unfinished" {
   (easy, hard) = (shorthand.offers("xy yx"), hard_group())
   market = Market.new(each(easy + hard, hard + easy), 3)
@@ -69,19 +63,8 @@ test "an easy group doesn't make a plan best while a hard one is unfinished" {
   }
 }
 
-fn everyone_suits_everyone(count: Size) -> List<Offer> {
-  var offers = List<Offer>()
-  for giver in 0..count {
-    for distance in 1..count {
-      offers.push(Offer { giver: "{giver}", receiver: "{(giver + distance) % count}" })
-    }
-  }
-
-  offers
-}
-
 test "with too many candidates to list, the people left over get another attempt" {
-  plan = Market.new(everyone_suits_everyone(60), 60).plan(budget: 600_000)
+  plan = Market.new(crowd(60), 60).plan(budget: 600_000)
   expect plan.value >= 50 and plan.quality == :unfinished(60)
 }
 

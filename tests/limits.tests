@@ -3,6 +3,7 @@
 import random
 import swaps { ConfirmedTooLong, DoneSwap, Limits, Market, Swap }
 import ./model { random_model }
+import ./samples { market_of }
 import ./shorthand { best, chain, circle, offers }
 
 fn limits(longest_circle: Size, longest_chain: Size) -> Limits {
@@ -130,7 +131,7 @@ test "a cut chain counts as it stands, and can go on again when the limit comes 
 test "under any budget, a changed limit plans as if the market had started with it" (seed: u32) {
   var rng = random.new(seed)
   model = random_model(edit rng, 8, 0.35)
-  made = Market.new(model.offers, model.longest_circle, model.donors, model.longest_chain)
+  made = market_of(model)
   var changed = Market.new(model.offers, rng.below(9), model.donors, rng.below(9))
   changed.set_limits(model.longest_circle, model.longest_chain)
   expect changed.candidates() == made.candidates()

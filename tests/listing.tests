@@ -1,6 +1,7 @@
 import random
 import swaps { Market, Offer, OutOfBudget, Swap }
 import ./model { Model, Promise, after_withdrawal, random_model }
+import ./samples { market_of }
 import ./shorthand { chain, circle, offers }
 
 test "circles and chains are listed up to their limits" {
@@ -53,7 +54,7 @@ fn spellings(swap: Swap) -> List<Swap> {
 }
 
 fn lists_the_same(model: Model) -> Bool {
-  market = Market.new(model.offers, model.longest_circle, model.donors, model.longest_chain)
+  market = market_of(model)
   listed = market.candidates().flat_map(spellings)
   expected = model.all_swaps()
   listed.size == expected.size and Set.of(listed) == Set.of(expected)
@@ -78,7 +79,7 @@ test "so is every long one" (seed: u32) {
 test "as people confirm and withdraw, every new swap is listed exactly once" (seed: u32) {
   var rng = random.new(seed), promises = List<Promise>(), gone = List<Text>()
   model = Model { ..random_model(edit rng, 8, 0.3), donors: ["p0", "p1"] }
-  var market = Market.new(model.offers, model.longest_circle, model.donors, model.longest_chain)
+  var market = market_of(model)
   for _ in 0..6 {
     promised = Set.of(promises.flat_map(promise => spellings(promise.swap)))
     expected = model.open_swaps(promises, gone).filter(swap => not promised.has(swap))

@@ -1,7 +1,7 @@
 // A slow, plain model of a market, written from the spec. It calls none of the package's functions.
 
 import random
-import swaps { Kind, Offer, Swap }
+import swaps { Handover, Offer, Swap }
 
 pub data Model {
   people: List<Text>,
@@ -58,13 +58,17 @@ pub fn Model.all_swaps(self) -> List<Swap> {
   found
 }
 
-pub fn handovers_of(swap: Swap) -> List<(Text, Text)> {
+pub fn without_value(offer: Offer) -> Handover {
+  Handover { giver: offer.giver, receiver: offer.receiver }
+}
+
+pub fn giver_receiver_pairs(swap: Swap) -> List<(Text, Text)> {
   path = if swap.kind is :circle { swap.people + swap.people[..1] } else { swap.people }
   List.filled_by(path.size - 1, at => (path[at], path[at + 1]))
 }
 
 pub fn Model.worth(self, swap: Swap) -> Int {
-  handovers_of(swap)
+  giver_receiver_pairs(swap)
     .sum(((giver, receiver)) => Int(@offered(giver, receiver) else panic("not offered")))
 }
 

@@ -1,6 +1,7 @@
 import random
 import swaps { Market, Plan, Swap }
-import ./model { Model, Promise, after_withdrawal, handovers_of, random_model }
+import ./model { Model, Promise, after_withdrawal, giver_receiver_pairs, random_model }
+import ./samples { market_of }
 import ./shorthand { best, chain, circle, offers }
 
 test "a circle of three works where no pair does" {
@@ -89,7 +90,7 @@ test "a market values a swap by its offers, even if the swap is over its limit" 
 }
 
 fn expect_fair(plan: Plan, model: Model, promises: [Promise], gone: [Text]) {
-  handovers = plan.swaps.flat_map(handovers_of)
+  handovers = plan.swaps.flat_map(giver_receiver_pairs)
   receivers = handovers.map(((_, receiver)) => receiver)
   expect handovers.all(((giver, _)) => model.donors.has(giver) or receivers.has(giver))
 
@@ -126,14 +127,14 @@ fn expect_true_under_any_budget(
 test "under any budget, a plan is fair and its quality is true" (seed: u32) {
   var rng = random.new(seed)
   model = random_model(edit rng, 7, 0.45)
-  market = Market.new(model.offers, model.longest_circle, model.donors, model.longest_chain)
+  market = market_of(model)
   expect_true_under_any_budget(market, model, [], [], edit rng)
 }
 
 test "as people confirm and withdraw, each plan is the best that's left" (seed: u32) {
   var rng = random.new(seed), promises = List<Promise>(), gone = List<Text>()
   model = random_model(edit rng, 8, 0.35)
-  var market = Market.new(model.offers, model.longest_circle, model.donors, model.longest_chain)
+  var market = market_of(model)
   for _ in 0..6 {
     plan = market.plan()
     expect_fair(plan, model, promises, gone)

@@ -2,7 +2,10 @@
 
 import random
 import swaps { DoneSwap, Handover, Limits, Market, Offer, Swap }
-import ./model { Model, Promise, after_withdrawal, handovers_of, random_model }
+import ./model {
+  Model, Promise, after_withdrawal, giver_receiver_pairs, random_model, without_value,
+}
+import ./samples { market_of }
 
 // `now` has only the offers that stand. Each change returns whether it was accepted.
 data Board {
@@ -17,19 +20,15 @@ fn names_in(offers: [Offer]) -> List<Text> {
   offers.map(offer => offer.giver) + offers.map(offer => offer.receiver)
 }
 
-fn handover_of(offer: Offer) -> Handover {
-  Handover { giver: offer.giver, receiver: offer.receiver }
-}
-
 fn Board.add_offers(edit self, offers: [Offer]) -> Bool {
   if names_in(offers).any(person => @gone.has(person)) { return false }
   for a in offers {
     if a.giver == a.receiver { return false }
-    if offers.any(b => handover_of(a) == handover_of(b) and a.value != b.value) { return false }
+    if offers.any(b => without_value(a) == without_value(b) and a.value != b.value) { return false }
   }
 
   for offer in offers {
-    @now.offers.retain(other => handover_of(other) != handover_of(offer))
+    @now.offers.retain(other => without_value(other) != without_value(offer))
     @now.offers.push(offer)
   }
 
@@ -46,13 +45,13 @@ fn Board.add_donor(edit self, person: Text) -> Bool {
 }
 
 fn Board.take_back(edit self, named: [Handover]) -> Bool {
-  standing = @now.offers.map(handover_of)
-  used = @promises.flat_map(promise => handovers_of(promise.swap))
+  standing = @now.offers.map(without_value)
+  used = @promises.flat_map(promise => giver_receiver_pairs(promise.swap))
   if named.any(offer => not standing.has(offer) or used.has((offer.giver, offer.receiver))) {
     return false
   }
 
-  @now.offers.retain(offer => not named.has(handover_of(offer)))
+  @now.offers.retain(offer => not named.has(without_value(offer)))
   true
 }
 
@@ -132,7 +131,7 @@ fn change_both(edit market: Market, edit board: Board, edit rng: random.Rng) {
       expect_outcome(board.add_donor(person), edit market, (edit real) => real.add_donor(person))
     9..=11 => {
       choices = board.now.offers + offers
-      named = List.filled_by(offers.size, _ => handover_of(choices[rng.below(choices.size)]))
+      named = List.filled_by(offers.size, _ => without_value(choices[rng.below(choices.size)]))
       expect_outcome(board.take_back(named), edit market, (edit real) => real.take_back(named))
     }
     12..=15 => expect_outcome(board.confirm(swap), edit market, (edit real) => real.confirm(swap))
@@ -180,7 +179,7 @@ fn expect_same(market: Market, board: Board, budget: Size) {
 test "through any series of changes, a market agrees with the model" (seed: u32) {
   var rng = random.new(seed)
   now = random_model(edit rng, 6, 0.25)
-  var market = Market.new(now.offers, now.longest_circle, now.donors, now.longest_chain)
+  var market = market_of(now)
   var board = Board { now, known: names_in(now.offers) + now.donors }
   for _ in 0..60 {
     change_both(edit market, edit board, edit rng)

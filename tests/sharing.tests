@@ -3,7 +3,8 @@
 import random
 import swaps { Market, Offer, Swap }
 import ./model { Model, random_model }
-import ./shorthand { chain, circle, crowd, offers, rotating_shifts }
+import ./samples { crowd, hard_group, market_of, rotating_shifts }
+import ./shorthand { chain, circle, offers }
 
 fn expect_beside_a_crowd(own: [Offer], limit: Size, donors: [Text], wanted: Swap) {
   plan = Market.new(each(own + crowd(160), crowd(160) + own), limit, donors).plan()
@@ -56,10 +57,6 @@ fn random_ward(edit rng: random.Rng) -> Model {
   Model { ..random_model(edit rng, size, 3.5 / F64(size)), longest_circle: rng.between(3, 4) }
 }
 
-fn market_of(ward: Model, all_offers: [Offer]) -> Market {
-  Market.new(all_offers, ward.longest_circle, ward.donors, ward.longest_chain)
-}
-
 // About the least budget that gives a best plan.
 fn steps_needed(market: Market) -> Size {
   var budget = 100
@@ -110,7 +107,7 @@ test "a group that needs a third of an equal share gets as much as it would alon
   (ward, names) = (random_ward(edit rng), List.filled_by(rng.between(1, 3), n => "group {n}:"))
   for name in names { others += hungry_group(edit rng, name) }
 
-  var market = market_of(ward, interleaved(edit rng, ward.offers, others))
+  var market = market_of(Model { ..ward, offers: interleaved(edit rng, ward.offers, others) })
 
   // A group is still one if the person who links it has a confirmed swap.
   for name in names.filter(_ => rng.chance(0.5)) {
@@ -123,7 +120,7 @@ test "a group that needs a third of an equal share gets as much as it would alon
     market.confirm(Swap.circle([name, partner]))
   }
 
-  alone = market_of(ward, ward.offers)
+  alone = market_of(ward)
   for multiple in [3, 4, 10] {
     plan = market.plan(multiple * steps_needed(alone) * (names.size + 1))
     own = plan.swaps.filter(swap => ward.people.has(swap.people[0]))
@@ -144,19 +141,16 @@ test "a group can use the shares that many others don't" (seed: u32) {
   ward = random_ward(edit rng)
   for pair in 0..rng.below(100) { pairs += crowd(2, "{pair}/").first_items(rng.between(1, 2)) }
 
-  budget = steps_needed(market_of(ward, ward.offers)) + steps_needed(market_of(ward, pairs))
-  expect market_of(ward, interleaved(edit rng, ward.offers, pairs)).plan(budget).quality is :best
+  budget = steps_needed(market_of(ward)) + steps_needed(market_of(Model { ..ward, offers: pairs }))
+  expect market_of(Model { ..ward, offers: interleaved(edit rng, ward.offers, pairs) })
+      .plan(budget).quality
+    is :best
 }
 
 test "a hard search gets the steps that were kept for a crowd, if the crowd doesn't use them" {
-  var rng = random.new(0)
-  ward = crowd(60, "w")
-    .filter(_ => rng.chance(0.2))
-    .map(offer => Offer { ..offer, value: u32(rng.between(1, 100)) })
-
-  // The ward needs more than the third of the budget that the searches get at first.
-  alone = Market.new(ward, 3)
+  // The hard group needs more than the third of the budget that the searches get at first.
+  alone = Market.new(hard_group(), 3)
   best = alone.plan().value
   expect alone.plan(budget: 5_000_000).value < best
-  expect Market.new(crowd(100) + ward, 3).plan(budget: 14_000_000).value == best + 100
+  expect Market.new(crowd(100) + hard_group(), 3).plan(budget: 14_000_000).value == best + 100
 }

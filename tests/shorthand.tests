@@ -1,6 +1,7 @@
 // Short ways to write markets in which each person's name is one letter.
 
 import swaps { Handover, Offer, Plan, Swap }
+import ./model { without_value }
 
 pub fn people(letters: Str) -> List<Text> { letters.char_list().map(letter => "{letter}") }
 
@@ -16,37 +17,7 @@ pub fn offers(words: Str) -> List<Offer> {
   })
 }
 
-pub fn handovers(words: Str) -> List<Handover> {
-  offers(words).map(offer => Handover { giver: offer.giver, receiver: offer.receiver })
-}
+// Names offers in the same way, to take them back.
+pub fn handovers(words: Str) -> List<Handover> { offers(words).map(without_value) }
 
 pub fn best(swaps: [Swap], value: Int) -> Plan { Plan { swaps, value, quality: :best } }
-
-// People who all suit each other at 1. Their names are numbers after the prefix.
-pub fn crowd(count: Size, prefix: Str = "#") -> List<Offer> {
-  var found = List<Offer>()
-  for giver in 0..count {
-    for receiver in 0..count {
-      if giver != receiver {
-        found.push(Offer { giver: "{prefix}{giver}", receiver: "{prefix}{receiver}" })
-      }
-    }
-  }
-
-  found
-}
-
-// Each person's item suits everyone on the next shift, and the first shift follows the last.
-pub fn rotating_shifts(shift_count: Size, people_each: Size) -> List<Offer> {
-  var found = List<Offer>()
-  for shift in 0..shift_count {
-    next = (shift + 1) % shift_count
-    for giver in 0..people_each {
-      for receiver in 0..people_each {
-        found.push(Offer { giver: "{shift}/{giver}", receiver: "{next}/{receiver}" })
-      }
-    }
-  }
-
-  found
-}

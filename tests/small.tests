@@ -3,7 +3,7 @@
 import random
 import swaps { Market, Offer }
 import ./model { random_model }
-import ./shorthand { crowd }
+import ./samples { crowd }
 
 const most_people = 8
 
