@@ -1,6 +1,7 @@
 import random
 import swaps { Market, Offer, OutOfBudget, Swap }
-import ./model { Model, Promise, after_withdrawal, random_model }
+import ./board { Board }
+import ./model { Model, random_model }
 import ./samples { market_of }
 import ./shorthand { chain, circle, offers }
 
@@ -77,24 +78,22 @@ test "so is every long one" (seed: u32) {
 }
 
 test "as people confirm and withdraw, every new swap is listed exactly once" (seed: u32) {
-  var rng = random.new(seed), promises = List<Promise>(), gone = List<Text>()
+  var rng = random.new(seed)
   model = Model { ..random_model(edit rng, 8, 0.3), donors: ["p0", "p1"] }
-  var market = market_of(model)
+  var market = market_of(model), board = Board.new(model)
   for _ in 0..6 {
-    promised = Set.of(promises.flat_map(promise => spellings(promise.swap)))
-    expected = model.open_swaps(promises, gone).filter(swap => not promised.has(swap))
+    promised = Set.of(board.promises.flat_map(promise => spellings(promise.swap)))
+    expected = board.open_swaps().filter(swap => not promised.has(swap))
     listed = market.candidates().flat_map(spellings)
     expect listed.size == expected.size and Set.of(listed) == Set.of(expected)
 
     swap = rng.choice(expected) else return
     market.confirm(swap)
-    promises.retain(promise => not promise.is_met_by(swap))
-    promises.push(Promise { swap, is_cut: false })
+    expect board.confirm(swap)
 
     if rng.chance(0.7) and rng.choice(swap.people.last_items(3)) is some(person) {
       market.withdraw(person)
-      gone.push(person)
-      promises = promises.filter_map(promise => after_withdrawal(promise, person))
+      expect board.withdraw(person)
     }
   }
 }

@@ -81,12 +81,6 @@ pub fn Promise.is_met_by(self, swap: Swap) -> Bool {
       == if @is_cut { swap.people.first_items(@swap.people.size) } else { swap.people }
 }
 
-pub fn after_withdrawal(promise: Promise, person: Str) -> Promise? {
-  at = promise.swap.people.find(person) else return promise
-  if promise.swap.kind is :circle or at < 2 { return none }
-  Promise { swap: Swap { kind: :chain, people: promise.swap.people[..at] }, is_cut: true }
-}
-
 // Every swap that has nobody who has gone, and breaks no promise.
 pub fn Model.open_swaps(self, promises: [Promise], gone: [Text]) -> List<Swap> {
   @all_swaps().filter(swap => {

@@ -1,6 +1,7 @@
 import random
-import swaps { Market, Plan, Swap }
-import ./model { Model, Promise, after_withdrawal, giver_receiver_pairs, random_model }
+import swaps { Market, Plan }
+import ./board { Board }
+import ./model { giver_receiver_pairs, random_model }
 import ./samples { market_of }
 import ./shorthand { best, chain, circle, offers }
 
@@ -89,31 +90,25 @@ test "a market values a swap by its offers, even if the swap is over its limit" 
   expect market.value_of(circle("ab")) is none
 }
 
-fn expect_fair(plan: Plan, model: Model, promises: [Promise], gone: [Text]) {
-  handovers = plan.swaps.flat_map(giver_receiver_pairs)
-  receivers = handovers.map(((_, receiver)) => receiver)
-  expect handovers.all(((giver, _)) => model.donors.has(giver) or receivers.has(giver))
+fn expect_fair(plan: Plan, board: Board) {
+  pairs = plan.swaps.flat_map(giver_receiver_pairs)
+  receivers = pairs.map(((_, receiver)) => receiver)
+  expect pairs.all(((giver, _)) => board.now.donors.has(giver) or receivers.has(giver))
 
   people = plan.swaps.flat_map(swap => swap.people)
-  expect Set.of(people).size == people.size and not people.any(person => gone.has(person))
-  expect Set.of(model.all_swaps()).has_all(Set.of(plan.swaps))
-  expect promises.all(promise => plan.swaps.any(swap => promise.is_met_by(swap)))
-  expect plan.value == plan.swaps.sum(swap => model.worth(swap))
+  expect Set.of(people).size == people.size and not people.any(person => board.gone.has(person))
+  expect Set.of(board.now.all_swaps()).has_all(Set.of(plan.swaps))
+  expect board.promises.all(promise => plan.swaps.any(swap => promise.is_met_by(swap)))
+  expect plan.value == plan.swaps.sum(swap => board.now.worth(swap))
 }
 
 // Plans with more and more steps, until a plan is called best.
-fn expect_true_under_any_budget(
-  market: Market,
-  model: Model,
-  promises: [Promise],
-  gone: [Text],
-  edit rng: random.Rng,
-) {
-  best_value = model.best_value(promises, gone) else panic("adding nothing is a plan")
+fn expect_true_under_any_budget(market: Market, board: Board, edit rng: random.Rng) {
+  best_value = board.best_value()
   var budget = 0
   loop {
     plan = market.plan(budget)
-    expect_fair(plan, model, promises, gone)
+    expect_fair(plan, board)
     :unfinished(ceiling) = plan.quality else {
       expect plan.value == best_value
       return
@@ -128,30 +123,28 @@ test "under any budget, a plan is fair and its quality is true" (seed: u32) {
   var rng = random.new(seed)
   model = random_model(edit rng, 7, 0.45)
   market = market_of(model)
-  expect_true_under_any_budget(market, model, [], [], edit rng)
+  expect_true_under_any_budget(market, Board.new(model), edit rng)
 }
 
 test "as people confirm and withdraw, each plan is the best that's left" (seed: u32) {
-  var rng = random.new(seed), promises = List<Promise>(), gone = List<Text>()
+  var rng = random.new(seed)
   model = random_model(edit rng, 8, 0.35)
-  var market = market_of(model)
+  var market = market_of(model), board = Board.new(model)
   for _ in 0..6 {
     plan = market.plan()
-    expect_fair(plan, model, promises, gone)
-    expect plan.quality is :best and plan.value == model.best_value(promises, gone)
-    expect_true_under_any_budget(market, model, promises, gone, edit rng)
+    expect_fair(plan, board)
+    expect plan.quality is :best and plan.value == board.best_value()
+    expect_true_under_any_budget(market, board, edit rng)
 
     swap = rng.choice(plan.swaps + market.candidates().first_items(1)) else return
     if rng.chance(0.7) {
       market.confirm(swap)
-      promises.retain(promise => not promise.is_met_by(swap))
-      promises.push(Promise { swap, is_cut: false })
+      expect board.confirm(swap)
     }
 
     if rng.chance(0.6) and rng.choice(swap.people) is some(person) {
       market.withdraw(person)
-      gone.push(person)
-      promises = promises.filter_map(promise => after_withdrawal(promise, person))
+      expect board.withdraw(person)
     }
   }
 }

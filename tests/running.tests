@@ -1,102 +1,10 @@
 // Makes random calls on a market and on a plain model of it, and compares them after each one.
 
 import random
-import swaps { DoneSwap, Handover, Limits, Market, Offer, Swap }
-import ./model {
-  Model, Promise, after_withdrawal, giver_receiver_pairs, random_model, without_value,
-}
+import swaps { Limits, Market, Offer, Swap }
+import ./board { Board }
+import ./model { random_model, without_value }
 import ./samples { market_of }
-
-// `now` has only the offers that stand. Each change returns whether it was accepted.
-data Board {
-  now: Model,
-  known: List<Text>,
-  gone: List<Text> = [],
-  promises: List<Promise> = [],
-  done: List<DoneSwap> = [],
-}
-
-fn names_in(offers: [Offer]) -> List<Text> {
-  offers.map(offer => offer.giver) + offers.map(offer => offer.receiver)
-}
-
-fn Board.add_offers(edit self, offers: [Offer]) -> Bool {
-  if names_in(offers).any(person => @gone.has(person)) { return false }
-  for a in offers {
-    if a.giver == a.receiver { return false }
-    if offers.any(b => without_value(a) == without_value(b) and a.value != b.value) { return false }
-  }
-
-  for offer in offers {
-    @now.offers.retain(other => without_value(other) != without_value(offer))
-    @now.offers.push(offer)
-  }
-
-  @known += names_in(offers)
-  true
-}
-
-fn Board.add_donor(edit self, person: Text) -> Bool {
-  if @gone.has(person) { return false }
-
-  @now.donors.push_unique(person)
-  @known.push(person)
-  true
-}
-
-fn Board.take_back(edit self, named: [Handover]) -> Bool {
-  standing = @now.offers.map(without_value)
-  used = @promises.flat_map(promise => giver_receiver_pairs(promise.swap))
-  if named.any(offer => not standing.has(offer) or used.has((offer.giver, offer.receiver))) {
-    return false
-  }
-
-  @now.offers.retain(offer => not named.has(without_value(offer)))
-  true
-}
-
-fn Board.set_limits(edit self, longest_circle: Size?, longest_chain: Size?) -> Bool {
-  var next = copy @now
-  if longest_circle is some(limit) { next.longest_circle = limit }
-  if longest_chain is some(limit) { next.longest_chain = limit }
-
-  permitted = next.all_swaps()
-  if not @promises.all(promise => permitted.has(promise.swap)) { return false }
-
-  @now = next
-  true
-}
-
-fn Board.confirm(edit self, swap: Swap) -> Bool {
-  if not @now.open_swaps(@promises, @gone).has(swap) { return false }
-
-  @promises.retain(promise => not promise.is_met_by(swap))
-  @promises.push(Promise { swap, is_cut: false })
-  true
-}
-
-fn Board.mark_done(edit self, swap: Swap) -> Bool {
-  if not @promises.any(promise => promise.swap == swap) { return false }
-
-  @done.push(DoneSwap { swap, value: @now.worth(swap) })
-  @promises.retain(promise => promise.swap != swap)
-  for person in swap.people { @clear(person) }
-  true
-}
-
-fn Board.withdraw(edit self, person: Text) -> Bool {
-  if not @known.has(person) { return false }
-
-  @gone.push_unique(person)
-  @promises = @promises.filter_map(promise => after_withdrawal(promise, person))
-  @clear(person)
-  true
-}
-
-fn Board.clear(edit self, person: Text) {
-  @now.offers.retain(offer => offer.giver != person and offer.receiver != person)
-  @now.donors.retain(donor => donor != person)
-}
 
 fn expect_outcome<E>(is_accepted: Bool, edit market: Market, change: fn(edit Market) fails E) {
   before = copy market
@@ -161,14 +69,14 @@ fn expect_same(market: Market, board: Board, budget: Size) {
   promised = board.promises.map(promise => promise.swap)
   expect Set.of(market.confirmed()) == Set.of(promised)
 
-  new_swaps = board.now.open_swaps(board.promises, board.gone).filter(swap => {
+  new_swaps = board.open_swaps().filter(swap => {
     not promised.has(swap) and (swap.kind is :chain or swap.people[0] == swap.people.sorted()[0])
   })
 
   listed = market.candidates()
   expect listed.size == new_swaps.size and Set.of(listed) == Set.of(new_swaps)
 
-  best = board.now.best_value(board.promises, board.gone) else panic("adding nothing is a plan")
+  best = board.best_value()
   plan = market.plan()
   expect plan.quality is :best and plan.value == best
   if market.plan(budget).quality is :unfinished(ceiling) {
@@ -179,8 +87,7 @@ fn expect_same(market: Market, board: Board, budget: Size) {
 test "through any series of changes, a market agrees with the model" (seed: u32) {
   var rng = random.new(seed)
   now = random_model(edit rng, 6, 0.25)
-  var market = market_of(now)
-  var board = Board { now, known: names_in(now.offers) + now.donors }
+  var market = market_of(now), board = Board.new(now)
   for _ in 0..60 {
     change_both(edit market, edit board, edit rng)
     expect_same(market, board, rng.below(2000))
