@@ -61,7 +61,7 @@ test "a higher limit lets a cut chain go further" {
   expect market.confirm(chain("dace")) succeeds
 }
 
-test "but it doesn't lengthen a whole chain" {
+test "a higher limit doesn't lengthen a chain that wasn't cut" {
   var market = Market.new(offers("da2 ab5"), 3, ["d"], 2)
   market.confirm(chain("da"))
   market.set_limits(longest_chain: 3)

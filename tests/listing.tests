@@ -67,7 +67,7 @@ test "every permitted swap is listed exactly once" (seed: u32) {
   expect lists_the_same(random_model(edit rng, person_count, density))
 }
 
-test "so is every long one" (seed: u32) {
+test "under long limits, every permitted swap is listed exactly once" (seed: u32) {
   var rng = random.new(seed)
   model = random_model(edit rng, 13, 0.18)
   expect lists_the_same(Model {

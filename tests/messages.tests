@@ -10,7 +10,7 @@ test "a bad offer's message names its people" {
   expect "{conflicting}" == "the offer from Ann to Bo has two values"
 }
 
-test "so does the message for an offer that can't be taken back" {
+test "the message for an offer that can't be taken back names its people" {
   offer = Handover { giver: "Ann", receiver: "Bo" }
   expect "{CantTakeBack.not_standing(offer)}" == "no offer stands from Ann to Bo"
   expect "{CantTakeBack.in_confirmed_swap(offer)}"

@@ -16,7 +16,7 @@ test "a trio gets its circle, before a crowd or after it" {
   expect_beside_a_crowd(offers("ab1000 bc1000 ca1000 ba"), 3, [], circle("abc"))
 }
 
-test "so does a circle of four" {
+test "four people get their circle, before a crowd or after it" {
   expect_beside_a_crowd(offers("ab1000 bc1000 cd1000 da1000 ba"), 4, [], circle("abcd"))
 }
 
