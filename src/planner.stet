@@ -5,14 +5,14 @@
 //    repeats the first two stages on their people who are left over.
 
 import ./budget { Budget, OutOfBudget, needed_more_than, steps_paid }
-import ./first_fit { first_fits }
 import ./cluster_search { ClusterSearch, Searches }
 import ./clusters { ceilings_add_up, find_clusters }
+import ./first_fit { first_fits }
+import ./groups { GroupedOffer }
 import ./ledger { Booking, Ledger }
 import ./listing { Listing, list_candidates }
-import ./plan { Plan, Quality, total_value }
+import ./plan { Plan, total_value }
 import ./pool { Pool }
-import ./groups { GroupedOffer }
 import ./swap { Swap }
 import ./terms { Terms }
 
@@ -82,18 +82,19 @@ pub fn propose(terms: Terms, offers: [GroupedOffer], confirmed: Ledger, steps: S
   pool = Pool.new(terms, offers, draft)
   listing = list_stage(pool, edit budget)
   var first = search_stage(pool, listing, edit budget)
+
+  // Only the first attempt has every choice open to it, so only it says how good the plan is.
+  (is_best, ceiling) = (first.is_best, total_value(confirmed.swaps(), terms) + first.ceiling)
+
   retry_stage(terms, offers, edit first, steps / fill_in_share, edit draft, edit budget)
   first.book_best(edit draft)
 
-  // Only the first attempt has every choice open to it, so only it says how good the plan is.
+  // The ceiling is proved, but turning the search's answer back into swaps isn't.
   swaps = draft.swaps()
   value = total_value(swaps, terms)
-  ceiling = total_value(confirmed.swaps(), terms) + first.ceiling
+  if is_best and value != ceiling { panic("a best plan isn't worth what its search found") }
 
-  // The ceiling is proved, but turning the search's answer back into swaps isn't.
-  if first.is_best and value != ceiling { panic("a best plan isn't worth what its search found") }
-
-  Plan { swaps, value, quality: if first.is_best { :best } else { :unfinished(ceiling) } }
+  Plan { swaps, value, quality: if is_best { :best } else { :unfinished(ceiling) } }
 }
 
 // Stage 1 may use a third of the budget. Candidates are of little use without steps to search them,

@@ -1,7 +1,7 @@
 // The part of a market that's still open to planning, with people numbered from 0.
 
-import ./ledger { Ledger }
 import ./groups { GroupedOffer }
+import ./ledger { Ledger }
 import ./swap { Kind, Swap }
 import ./terms { Terms }
 
