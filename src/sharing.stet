@@ -42,17 +42,32 @@ fn take_turns<J: Jobs>(edit jobs: J, chosen: [Int], edit budget: Budget) {
     if chosen.has(job) { jobs.is_finished(job) }
   }
 
+  // A market may have a million groups that need one turn each, and those need no queue.
   var waiting = Deque<Int>()
-  for job in chosen { waiting.push_back(job) }
+  for at, job in chosen {
+    invariant needed_more_than(budget.left) or are_finished_or_waiting(jobs, chosen[..at], waiting)
+
+    if take_turn(edit jobs, job, edit budget) { waiting.push_back(job) }
+  }
+
   while waiting.pop_front() is some(job) {
-    invariant needed_more_than(budget.left) or every other in 0..jobs.count() {
-      if chosen.has(other) { jobs.is_finished(other) or waiting.items().has(other) }
-    }
+    invariant needed_more_than(budget.left) or are_finished_or_waiting(jobs, chosen, waiting)
 
-    if jobs.is_finished(job) { continue }
+    if take_turn(edit jobs, job, edit budget) { waiting.push_back(job) }
+  }
+}
 
-    // What's left may still be enough for a smaller job.
-    jobs.advance(job, edit budget) catch OutOfBudget(_) { continue }
-    waiting.push_back(job)
+// Returns whether the job should have another turn. One that can't pay drops out, but what's left
+// may still be enough for a smaller one.
+fn take_turn<J: Jobs>(edit jobs: J, job: Int, edit budget: Budget) -> Bool {
+  if jobs.is_finished(job) { return false }
+
+  jobs.advance(job, edit budget) catch OutOfBudget(_) { return false }
+  not jobs.is_finished(job)
+}
+
+spec fn are_finished_or_waiting<J: Jobs>(jobs: J, chosen: [Int], waiting: Deque<Int>) -> Bool {
+  every job in 0..jobs.count() {
+    if chosen.has(job) { jobs.is_finished(job) or waiting.items().has(job) }
   }
 }
