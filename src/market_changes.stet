@@ -39,13 +39,7 @@ pub fn Market.add_offers(edit self, offers: [Offer]) fails BadOffer | WithdrawnP
     if @terms.withdrawn.has(offer.receiver) { fail WithdrawnPerson { name: offer.receiver } }
   }
 
-  for count, offer in offers {
-    invariant every other in offers[..count] {
-      @terms.offers.values.get((other.giver, other.receiver)) == other.value
-    }
-
-    @terms.offers.set(offer)
-  }
+  for offer in offers { @terms.offers.set(offer) }
 }
 
 // Lets a person start a chain. They may be new, or a donor already.

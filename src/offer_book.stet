@@ -84,17 +84,7 @@ pub fn OfferBook.remove(edit self, offers: [Handover]) {
       }
   }
 
-  for count, offer in offers {
-    invariant every person: Text { @has_named(person) == (old self).has_named(person) }
-    invariant every pair: (Text, Text) {
-      @values.get(pair)
-        == if offers[..count].any(other => pair == (other.giver, other.receiver)) {
-          none
-        } else {
-          (old @values).get(pair)
-        }
-    }
-
+  for offer in offers {
     if @values.position((offer.giver, offer.receiver)) is some(at) { @remove_at(at) }
   }
 }

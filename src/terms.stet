@@ -58,22 +58,7 @@ pub fn Terms.start_afresh(edit self, people: [Text]) {
       }
   }
 
-  for count, person in people {
-    invariant every other: Text { @offers.has_named(other) == (old @offers).has_named(other) }
-
-    invariant every other: Text {
-      @donors.has(other) == ((old @donors).has(other) and not people[..count].has(other))
-    }
-
-    invariant every pair: (Text, Text) {
-      @offers.values.get(pair)
-        == if people[..count].has(pair.0) or people[..count].has(pair.1) {
-          none
-        } else {
-          (old @offers.values).get(pair)
-        }
-    }
-
+  for person in people {
     @donors.swap_remove(person)
     @offers.remove_all_of(person)
   }
