@@ -302,6 +302,18 @@ pub fn Market.withdraw(edit self, person: Str) fails UnknownPerson {
 
   @terms.withdrawn.add(person)
   @terms.offers.remove_all_of(person)
+
+  // The swaps that they weren't in can still take place.
+  prove every other: Text {
+    if @ledger.booking_of(other) is some(booking) and not booking.swap.people.has(person) {
+      @terms.allows(booking.swap)
+    }
+  }
+
   broken = @ledger.release(person) else return
-  if broken.part_before(person) is some(swap) { @ledger.book(Booking { swap, is_open: true }) }
+  swap = broken.part_before(person) else return
+
+  // So can the part of their chain that comes before them.
+  prove @terms.allows(swap)
+  @ledger.book(Booking { swap, is_open: true })
 }
